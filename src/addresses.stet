@@ -1,0 +1,74 @@
+// Civic addresses, and the sets of them that answering points cover.
+import unicode
+
+pub type HouseNumber = Int where it >= 0
+
+// The town and street are kept as keys that ignore case. A missing street is empty.
+pub type Address { town: Text, street: Text, number: HouseNumber?, pub readonly description: Text }
+
+// `street` and `number` may be empty. A number such as 12B counts as 12.
+pub fn Address.new(town: Str, street: Str = "", number: Str = "") -> Address {
+  place = "{number} {street}".trim()
+  digits = number.first_bytes(number.bytes.skip(0, decimal_digits))
+  Address {
+    town: unicode.name_key(town),
+    street: unicode.name_key(street),
+    number: if digits.to_int() is some(whole) { HouseNumber.of(whole) } else { none },
+    description: if place.is_empty() { town } else { "{place}, {town}" },
+  }
+}
+
+const decimal_digits = ascii_set("0123456789")
+
+pub data Block { first: HouseNumber, last: HouseNumber } where first <= last
+
+// The narrowest kind of entry that covers an address.
+pub type Detail = house_number | street | town
+
+pub type AddressSet {
+  towns: Set<Text> = Set(),
+  streets: Set<(Text, Text)> = Set(),
+  blocks: Map<(Text, Text), List<Block>> = Map(),
+}
+
+pub fn AddressSet.new() -> AddressSet { AddressSet {} }
+
+pub fn AddressSet.add_town(edit self, town: Str) { @towns.add(unicode.name_key(town)) }
+
+pub fn AddressSet.add_street(edit self, town: Str, street: Str) {
+  @streets.add((unicode.name_key(town), unicode.name_key(street)))
+}
+
+pub fn AddressSet.add_block(edit self, town: Str, street: Str, block: Block) {
+  @blocks.get_or_insert((unicode.name_key(town), unicode.name_key(street)), []).push(block)
+}
+
+pub fn AddressSet.find(self, address: Address) -> Detail? {
+  street = (address.town, address.street)
+  if address.number is some(number)
+      and @blocks.get(street) is some(blocks)
+      and blocks.any(block => block.first <= number <= block.last) {
+    return :house_number
+  }
+
+  if @streets.has(street) { return :street }
+  if @towns.has(address.town) { :town } else { none }
+}
+
+test "the narrowest entry is found, whatever the case" {
+  var set = AddressSet()
+  set.add_town("Évry")
+  set.add_street("Évry", "Mill Road")
+  set.add_block("Évry", "Mill Road", Block { first: 10, last: 20 })
+
+  expect set.find(Address("éVRY", "MILL ROAD", each("10", "12B", "20"))) == :house_number
+  expect set.find(Address("Évry", "Mill Road", each("9", "21", "", "B12", "9".repeat(30))))
+    == :street
+  expect set.find(Address("Évry", each("High Street", ""), "12")) == :town
+  expect set.find(Address("Alder", "Mill Road", "12")) is none
+}
+
+test "an address is described as it was written" {
+  expect Address("Alder", "Mill Road", "12B").description == "12B Mill Road, Alder"
+  expect Address("Alder").description == "Alder"
+}
