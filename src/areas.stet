@@ -1,0 +1,97 @@
+// Chooses among the answering points whose areas contain a location.
+import ./addresses { AddressSet }
+import ./geometry { Polygon, Position }
+import ./records { Location }
+
+pub data AnsweringPoint { name: Text, polygons: List<Polygon>, addresses: AddressSet }
+
+// How an area contains a location. The lowest rank wins.
+pub table Fit  | rank: Int {
+  inside       | 0
+  on_boundary  | 0
+  house_number | 0
+  street       | 1
+  town         | 2
+}
+
+pub fn AnsweringPoint.fit(self, location: Location) -> Fit? {
+  match location {
+    :position(position) => @fit_position(position)
+    :address(address) => match try @addresses.find(address) {
+      :house_number => :house_number
+      :street => :street
+      :town => :town
+    }
+  }
+}
+
+fn AnsweringPoint.fit_position(self, position: Position) -> Fit? {
+  claim (result is none) == every polygon in @polygons { polygon.place(position) is :outside }
+
+  var fit: Fit? = none
+  for polygon in @polygons {
+    match polygon.place(position) {
+      :inside => return :inside
+      :on_boundary => fit = :on_boundary
+      :outside => {}
+    }
+  }
+
+  fit
+}
+
+// An answering point whose area contains the location.
+pub data Candidate { name: Text, fit: Fit }
+
+// `tied` has the other candidates of the winner's rank, in order of name.
+pub data Choice { winner: Candidate, tied: List<Candidate> }
+
+// A tie goes to the name that sorts first, so the order of `points` doesn't matter.
+pub fn choose(points: [AnsweringPoint], location: Location) -> Choice? {
+  // Someone is chosen whenever an area contains the location, and it's one of those.
+  claim (result is none) == every point in points { point.fit(location) is none }
+  claim if result is some(choice) {
+    any point in points {
+      point.name == choice.winner.name and point.fit(location) == choice.winner.fit
+    }
+  }
+
+  claim if result is some(choice) {
+    every point in points {
+      if point.fit(location) is some(fit) {
+        choice.winner.fit.rank < fit.rank
+          or (choice.winner.fit.rank == fit.rank and choice.winner.name <= point.name)
+      }
+    }
+  }
+
+  candidates = find_candidates(points, location)
+  winner = try candidates.min_by(candidate => (candidate.fit.rank, candidate.name[..]))
+  tied = candidates.filter(other => other.fit.rank == winner.fit.rank and other.name != winner.name)
+  Choice { winner, tied: tied.sorted_by(other => other.name[..]) }
+}
+
+fn find_candidates(points: [AnsweringPoint], location: Location) -> List<Candidate> {
+  claim every point in points {
+    if point.fit(location) is some(fit) { result.has(Candidate { name: point.name, fit }) }
+  }
+
+  claim every candidate in result {
+    any point in points {
+      point.name == candidate.name and point.fit(location) == candidate.fit
+    }
+  }
+
+  var candidates = List<Candidate>()
+  for point in points {
+    if point.fit(location) is some(fit) { candidates.push(Candidate { name: point.name, fit }) }
+  }
+
+  candidates
+}
+
+pub proof fn order_does_not_matter(a: [AnsweringPoint], b: [AnsweringPoint], location: Location) {
+  require is_permutation(a, b)
+
+  claim choose(a, location)?.winner.name == choose(b, location)?.winner.name
+}

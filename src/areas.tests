@@ -1,0 +1,54 @@
+import ./addresses { Address, Block }
+
+fn at(east: Int, north: Int) -> Position { Position { latitude: north, longitude: east } }
+
+// A square with sides of 10, whose south-west corner is given.
+fn square(name: Str, west: Int, south: Int) -> AnsweringPoint {
+  (east, north) = (west + 10, south + 10)
+  polygon = Polygon([at(west, south), at(east, south), at(east, north), at(west, north)])
+  AnsweringPoint { name, polygons: [polygon], addresses: AddressSet() }
+}
+
+fn names(points: [AnsweringPoint], location: Location) -> Text {
+  choice = choose(points, location) else return "nobody"
+  ([choice.winner] + choice.tied).map(candidate => candidate.name).join(" ")
+}
+
+test "shared edges and corners go the same way in every order" {
+  var points: List<AnsweringPoint> = [
+    square("d", 0, 0),
+    square("b", 10, 0),
+    square("c", 0, 10),
+    square("a", 10, 10),
+  ]
+  for index in 0..3 { points.swap(index, each(index..4)) }
+
+  expect names(points, :position(at(9, 5))) == "d"
+  expect names(points, :position(at(0, 5))) == "d"
+  expect names(points, :position(at(10, 5))) == "b d"
+  expect names(points, :position(at(5, 10))) == "c d"
+  expect names(points, :position(at(10, 10))) == "a b c d"
+  expect names(points, :position(at(21, 5))) == "nobody"
+}
+
+test "an area may have several polygons" {
+  var point = square("a", 0, 0)
+  point.polygons.append(square("a", 10, 5).polygons)
+  point.polygons.append(square("a", 5, 0).polygons)
+  expect point.fit(:position(at(19, 14))) == :inside
+  expect point.fit(:position(at(10, 2))) == :inside
+  expect point.fit(:position(at(0, 2))) == :on_boundary
+}
+
+test "the narrowest entry wins an address, whatever its name" {
+  var town = square("a", 0, 0), street = square("b", 0, 0), block = square("c", 0, 0)
+  town.addresses.add_town("Alder")
+  street.addresses.add_street("Alder", "Mill Road")
+  block.addresses.add_block("Alder", "Mill Road", Block { first: 1, last: 9 })
+  points = [town, street, block]
+
+  expect names(points, :address(Address("Alder", "Mill Road", "9"))) == "c"
+  expect names(points, :address(Address("Alder", "Mill Road", "10"))) == "b"
+  expect names(points, :address(Address("Alder", "High Street", "9"))) == "a"
+  expect names(points, :address(Address("Birch", "Mill Road", "9"))) == "nobody"
+}
