@@ -1,0 +1,147 @@
+// Reads a captured call setup message. Any bytes give a Call, which holds whatever could be read.
+import extra/mime
+import ./records { Flaw, Location }
+
+// The first cid: reference in the Geolocation headers. It's `unusable` if those headers have no
+// cid: reference, or the first one can't be decoded.
+pub type Reference = missing | unusable | content_id(Text)
+
+pub type Content = location(Location) | flawed(Flaw)
+
+// A malformed part may have several identifiers, and each of them names it.
+pub data BodyPart { ids: List<Text>, content: Content }
+
+// If a body is `cut_short`, all its captured parts were found. If it's worse, some may be hidden.
+pub type Condition = whole | cut_short | malformed(mime.RecoverableError) | several_messages
+
+pub data Call {
+  is_invite: Bool,
+  id: Text?,
+  origin: Text?,
+  reference: Reference,
+  has_several_references: Bool,
+  parts: List<BodyPart>,
+  condition: Condition,
+}
+
+pub fn parse(capture: [u8]) -> Call {
+  (request_line, rest) = capture.trim_start().cut('\n')
+  message = rest else []
+
+  // A line that was cut short is left out, or the origin trunk-12 could be read as trunk-1.
+  headers = mime.Headers.parse(message[..start_of_last_line(message)])
+  uris = headers.get_all("geolocation").flat_map(value => bracketed_uris(value))
+  (parts, condition) = read_body(headers, message)
+  Call {
+    is_invite: is_invite_line(request_line),
+    id: header_text(headers, "call-id") else header_text(headers, "i"),
+    origin: header_text(headers, "origin"),
+    reference: if headers.get("geolocation") is none { :missing } else { first_reference(uris) },
+    has_several_references: uris.size > 1,
+    parts,
+    condition,
+  }
+}
+
+fn start_of_last_line(bytes: [u8]) -> Size {
+  if bytes.find_last('\n') is some(at) { at + 1 } else { 0 }
+}
+
+// It may have other text in front, such as the end of a message that was cut short.
+fn is_invite_line(line: [u8]) -> Bool {
+  line.trim_end().ends_with(" SIP/2.0") and line.contains("INVITE ")
+}
+
+fn header_text(headers: mime.Headers, name: Str) -> Text? {
+  value = try headers.get(name)
+  if value.is_empty() { none } else { value.utf8_lossy() }
+}
+
+fn bracketed_uris(value: [u8]) -> List<List<u8>> {
+  var uris = List<List<u8>>(), rest = value
+  while rest.cut('<') is (_, some(opened)) and opened.cut('>') is (uri, some(after)) {
+    uris.push(uri.trim())
+    rest = after
+  }
+
+  uris
+}
+
+// A cid: URL is a content identifier with percent escapes (RFC 2392).
+fn first_reference(uris: [List<u8>]) -> Reference {
+  for uri in uris {
+    (scheme, some(escaped)) = uri.cut(':') else continue
+    if not scheme.equals_no_case_ascii("cid") { continue }
+    decoded = escaped.percent_decode() else break
+    id = decoded.utf8() else break
+    if id.is_empty() { break }
+    return :content_id(id)
+  }
+
+  :unusable
+}
+
+fn read_body(headers: mime.Headers, message: [u8]) -> (List<BodyPart>, Condition) {
+  entity = mime_entity(headers, message)
+  (root, problems) = mime.parse(entity, mime.Limits {})
+  var parts = List<BodyPart>()
+  collect_parts(root, entity.size, edit parts)
+  (parts, condition_of(message, problems))
+}
+
+// Returns the message in the form that the MIME parser should see.
+fn mime_entity(headers: mime.Headers, message: [u8]) -> List<u8> {
+  // A cut in the middle of a field's name would make a short body look like a malformed one.
+  last_line_at = start_of_last_line(message)
+  last_line = message[last_line_at..]
+  kept = if last_line.has(':') or last_line.starts_with("--") {
+    message
+  } else {
+    message[..last_line_at]
+  }
+
+  // SIP lets Content-Type be shortened to c, which MIME doesn't.
+  if headers.get("content-type") is none and headers.get("c") is some(content_type) {
+    return concat(["Content-Type: ", content_type, "\r\n", kept])
+  }
+
+  kept
+}
+
+fn condition_of(message: [u8], problems: [mime.RecoverableError]) -> Condition {
+  if message.split('\n').any(line => is_invite_line(line)) { return :several_messages }
+
+  has_blank_line = message.contains("\n\r\n") or message.contains("\n\n")
+  if not has_blank_line and not problems.has(:stray_line) { return :cut_short }
+  if problems.first_where(problem => problem is not :missing_final_boundary) is some(problem) {
+    return :malformed(problem)
+  }
+
+  if problems.is_empty() { :whole } else { :cut_short }
+}
+
+// Nested multiparts are searched too. An attached message isn't, since its parts are its own.
+fn collect_parts(parent: mime.Part, message_size: Size, edit found: List<BodyPart>) {
+  if not parent.is_multipart { return }
+  for part in parent.parts {
+    found.push(BodyPart { ids: content_ids(part), content: read_content(part, message_size) })
+    collect_parts(part, message_size, edit found)
+  }
+}
+
+// Some senders leave out the angle brackets.
+fn content_ids(part: mime.Part) -> List<Text> {
+  part.headers.get_all("content-id").flat_map(value => {
+    if value.has('<') { mime.parse_message_ids(value) } else { [value.utf8_lossy()] }
+  })
+}
+
+fn read_content(part: mime.Part, message_size: Size) -> Content {
+  // With no boundary after it, a longitude of -12 may be the start of -122.5.
+  if part.end == message_size { return :flawed(:cut_short) }
+  if part.headers.content_type() != records.content_type { return :flawed(:not_a_record) }
+
+  text = part.text_strict() catch _ { return :flawed(:undecodable) }
+  location = records.parse(text) catch flaw { return :flawed(flaw) }
+  :location(location)
+}

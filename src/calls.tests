@@ -1,0 +1,96 @@
+import ./addresses { Address }
+import ./messages { invite, multipart, record, session }
+
+const alder = "town: Alder"
+
+fn usual() -> Text { invite([session, record("loc@caller", alder)]) }
+
+fn usual_call() -> Call {
+  Call {
+    is_invite: true,
+    id: "c1",
+    origin: "trunk-12",
+    reference: :content_id("loc@caller"),
+    has_several_references: false,
+    parts: [
+      BodyPart { ids: [], content: :flawed(:not_a_record) },
+      BodyPart { ids: ["loc@caller"], content: :location(:address(Address("Alder"))) },
+    ],
+    condition: :whole,
+  }
+}
+
+test "a message reads the same in each way of writing it" {
+  (from, to) = each(
+    ("INVITE", "\r\nINVITE"),
+    ("\r\n", "\n"),
+    ("Call-ID:", "i:"),
+    ("Content-Type: multi", "c: multi"),
+    ("Geolocation: ", "GEOLOCATION:\r\n "),
+    ("<cid:loc@caller>", "<CID:loc%40caller>;inserted-by=phone"),
+    ("ID: <loc@caller>", "id: loc@caller"),
+    ("ID: <loc@caller>", "ID: <loc@caller> (from the phone)"),
+    ("--outer--\r\n", "--outer--"),
+    ("\r\ntown: Alder", "Content-Transfer-Encoding: base64\r\n\r\ndG93bjogQWxkZXI="),
+  )
+  expect parse(usual().replace(from, to)) == usual_call()
+}
+
+fn with_reference(value: Str) -> Call { parse(usual().replace("<cid:loc@caller>", value)) }
+
+test "the first cid: reference is the one that counts" {
+  call = with_reference(
+    each("<cid:a>, <cid:b>", "<cid:a>\r\nGeolocation: <cid:b>", "<https://example.org/b>, <cid:a>")
+  )
+  expect call.reference == :content_id("a") and call.has_several_references
+
+  unusable =
+    each("", "<https://example.org/a>", "<cid:a", "<cid:>", "<cid:%ff>", "<cid:%>, <cid:b>")
+  expect with_reference(unusable).reference == :unusable
+  expect parse(usual().replace("Geolocation:", "Subject:")).reference == :missing
+}
+
+test "nested parts are found, but not those of an attached message" {
+  inner = multipart("inner", [record("a", alder)])
+  attached = "Content-Type: message/rfc822\r\n\r\n{multipart("other", [record("b", alder)])}"
+  call = parse(invite(["Content-ID: <c>\r\nContent-ID: <d>\r\n{inner}", attached]))
+  expect call.parts.flat_map(part => part.ids) == ["c", "d", "a"]
+  expect call.condition == :whole
+}
+
+test "a cut never changes an origin or a location" {
+  whole = invite([record("loc@caller", "latitude: 45.25\r\nlongitude: -122.75"), session])
+  record_end = (whole.find_bytes("Content-Type: application/sdp") else panic("it's there")) - 2
+  location = parse(whole).parts[0].content
+  expect location is :location(_)
+
+  for size in 0..whole.size - 2 {
+    call = parse(whole[..size])
+    expect call.origin is none or call.origin == "trunk-12"
+    if size >= record_end {
+      expect call.parts[0].content == location and call.condition == :cut_short
+    } else {
+      expect call.parts.all(part => part.content == :flawed(:cut_short))
+      expect call.condition is :cut_short | :malformed(:boundary_not_found)
+    }
+  }
+}
+
+test "a body that may hide parts is marked" {
+  hidden = "--outer\r\n{record("loc@caller", alder)}\r\n--outer--\r\n"
+  expect parse(usual() + hidden).condition == :malformed(:early_final_boundary)
+  expect parse(invite(["oops\r\n{record("a", alder)}"])).condition == :malformed(:stray_line)
+  expect parse(invite(List.filled(10_001, "\r\n"))).condition == :malformed(:too_many_parts)
+  expect parse(usual() + usual()).condition == :several_messages
+  expect parse(usual()[..usual().size - 20] + usual()).condition == :several_messages
+
+  var nested = record("a", alder)
+  for depth in 0..200 { nested = multipart("level{depth}x", [nested]) }
+  expect parse(invite([nested])).condition == :malformed(:too_deep)
+}
+
+test "a record that can't be read says why" {
+  damaged = usual().replace("\r\ntown", "Content-Transfer-Encoding: rot13\r\n\r\ntown")
+  expect parse(damaged).parts[1].content == :flawed(:undecodable)
+  expect parse(usual().replace(alder, "town:")).parts[1].content == :flawed(:empty)
+}
