@@ -1,0 +1,60 @@
+import ./tables
+import ./messages { invite, multipart, record, session }
+
+const example: [u8] = embed "../example/table.json"
+const in_west = "latitude: 45.2\r\nlongitude: -122.8"
+
+fn route(message: Str) -> Decision { decide(tables.parse(example), calls.parse(message)) }
+
+// The test messages come from trunk-12, which belongs to east.
+fn by_origin(fallback: Fallback) -> Decision {
+  Decision { point: "east", basis: :by_origin(fallback) }
+}
+
+// Identifiers that are nearly the reference's, to catch a loose comparison.
+table Part | id: Str       | fields: Str {
+  west     | "loc@caller"  | in_west
+  airport  | "loc@caller"  | "town: Alder\r\nstreet: Terminal Way"
+  longer   | "loc@caller2" | in_west
+  shorter  | "oc@caller"   | in_west
+  capital  | "LOC@caller"  | in_west
+}
+
+test "a reference is used just when it names one part, at any depth" (parts: List<(Part, Bool)>) {
+  var texts: List<Text> = [session]
+  for (part, is_nested) in parts {
+    text = record(part.id, part.fields)
+    texts.push(if is_nested { multipart("inner", [text]) } else { text })
+  }
+
+  decision = route(invite(texts))
+  named = parts.filter(((part, _)) => part is :west | :airport)
+  match named {
+    [] => expect decision == by_origin(:names_no_part)
+    [(part, _)] => expect decision.point == part.name and decision.basis is :by_location(_, _)
+    else => expect decision == by_origin(:names_several_parts(named.size))
+  }
+}
+
+test "a part that isn't a record counts too" {
+  named_session = "Content-ID: <loc@caller>\r\n{session}"
+  expect route(invite([named_session])) == by_origin(:flawed_part(:not_a_record))
+  expect route(invite([named_session, record("loc@caller", in_west)]))
+    == by_origin(:names_several_parts(2))
+}
+
+test "a whole record is used from a short body, but not from a malformed one" {
+  message = invite([record("loc@caller", in_west), session])
+  expect route(message[..message.size - 30]).point == "west"
+  expect route(message + "--outer\r\n{record("loc@caller", "town: Birch")}\r\n--outer--\r\n")
+    == by_origin(:parts_may_be_hidden)
+  expect route(message + invite([session])) == by_origin(:parts_may_be_hidden)
+}
+
+test "a location in no area falls back to the origin, and then to the default" {
+  message = invite([record("loc@caller", each("town: Cedar", "latitude: 0\r\nlongitude: 0"))])
+  expect route(message) is Decision { point: "east", basis: :by_origin(:in_no_area(_)) }
+  expect route(message.replace(each("trunk-12", "Origin"), "other"))
+    is Decision { point: "regional", basis: :by_default(:in_no_area(_)) }
+  expect route("") == Decision { point: "regional", basis: :by_default(:no_reference) }
+}
