@@ -1,0 +1,93 @@
+// Words each decision as one line of the report.
+import printf
+import ./areas { Choice }
+import ./calls { Call }
+import ./records { Location }
+import ./routing { Basis, Decision, Fallback }
+
+pub data Row { file: Text, call_id: Text?, point: Text, routed_by: RoutedBy, reason: Text }
+
+pub type RoutedBy = location | origin | default
+
+pub fn Row.of_call(file: Str, call: Call, decision: Decision) -> Row {
+  claim result.file == file and result.point == decision.point
+
+  (routed_by, cause) = match decision.basis {
+    :by_location(location, choice) => (RoutedBy.location, explain_choice(location, choice))
+    :by_origin(fallback) => (RoutedBy.origin, explain_fallback(call, fallback))
+    :by_default(fallback) => (RoutedBy.default, explain_fallback(call, fallback))
+  }
+
+  clauses = [cause] + explain_origin(call, decision.basis) + warnings(call)
+  Row { file, call_id: call.id, point: decision.point, routed_by, reason: clauses.join("; ") }
+}
+
+// The five columns, with tabs between them and no line ending.
+pub fn Row.line(self) -> Text {
+  claim not result.bytes.has('\n') and not result.bytes.has('\r')
+  claim result.bytes.count(byte => byte == '\t') == 4
+
+  call_id = @call_id else "-"
+  "{cell(@file)}\t{cell(call_id)}\t{cell(@point)}\t{cell(@routed_by.name)}\t{cell(@reason)}"
+}
+
+fn cell(text: Str) -> Text { printf.replace_control_chars(text) }
+
+fn explain_choice(location: Location, choice: Choice) -> Text {
+  place = location.describe()
+  others = choice.tied.map(other => other.name).join(", ")
+  if not choice.tied.is_empty() {
+    is_shared_boundary =
+      choice.winner.fit is :on_boundary and choice.tied.all(other => other.fit is :on_boundary)
+    how = if is_shared_boundary { "on the boundary shared with" } else { "in an overlap with" }
+    return "{place} is {how} {others}, and the first name wins"
+  }
+
+  match choice.winner.fit {
+    :inside => "{place} is inside its area"
+    :on_boundary => "{place} is on the boundary of its area"
+    :house_number => "{place} is listed by house number"
+    :street => "{place} is listed by street"
+    :town => "{place} is listed by town"
+  }
+}
+
+fn explain_fallback(call: Call, fallback: Fallback) -> Text {
+  reference = if call.reference is :content_id(id) { "reference <{id}>" } else { "reference" }
+  match fallback {
+    :no_reference => "there is no location reference"
+    :unusable_reference => "the Geolocation header names no body part"
+    :names_no_part => "{reference} names no body part"
+    :names_several_parts(count) => "{reference} names {count} body parts"
+    :parts_may_be_hidden => "{reference} may name more than one body part"
+    :flawed_part(flaw) => "the part named by {reference} {flaw.message}"
+    :in_no_area(location) => "{location.describe()} is in no area"
+  }
+}
+
+fn explain_origin(call: Call, basis: Basis) -> List<Text> {
+  match (basis, call.origin) {
+    (:by_location(_, _), _) => []
+    (_, none) => ["the call has no origin"]
+    (:by_origin(_), some(origin)) => ["routed by origin {origin}"]
+    (:by_default(_), some(origin)) => ["origin {origin} isn't in the table"]
+  }
+}
+
+// What an auditor should know about the capture, however the call was routed.
+fn warnings(call: Call) -> List<Text> {
+  var found = List<Text>()
+  if not call.is_invite { found.push("the first line isn't an INVITE") }
+  if call.has_several_references {
+    found.push("there are several references, and only the first cid: counts")
+  }
+
+  match call.condition {
+    :whole => {}
+    :cut_short => found.push("the message was cut short")
+    :malformed(problem) => found.push("the message is malformed: {problem}")
+    :several_messages => found.push("the file holds more messages, which weren't routed")
+  }
+
+  found
+}

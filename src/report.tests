@@ -1,0 +1,89 @@
+import extra/mime
+import ./messages { invite, record, session }
+import ./tables
+
+const example: Str = embed "../example/table.json"
+
+fn row(message: Str, table_text: Str = example) -> Row {
+  call = calls.parse(message)
+  Row.of_call("f", call, routing.decide(tables.parse(table_text), call))
+}
+
+fn located(fields: Str) -> Text { invite([session, record("loc@caller", fields)]) }
+
+test "a location's reason says how the area contains it" {
+  (fields, reason) = each(
+    (
+      "latitude: 45.2\nlongitude: -123",
+      "latitude 45.2, longitude -123 is on the boundary of its area",
+    ),
+    ("latitude: 45.5\nlongitude: -122.5", "latitude 45.5, longitude -122.5 is inside its area"),
+    ("town: alder", "alder is listed by town"),
+    ("town: Alder\nstreet: Terminal Way", "Terminal Way, Alder is listed by street"),
+    (
+      "town: Alder\nstreet: Mill Road\nnumber: 100",
+      "100 Mill Road, Alder is listed by house number",
+    ),
+  )
+  expect row(located(fields)).reason == reason
+}
+
+test "a shared boundary is told from an overlap" {
+  message = located("latitude: 45.2\nlongitude: -122")
+  expect row(message).reason
+    == "latitude 45.2, longitude -122 is on the boundary shared with west, and the first name wins"
+
+  wider_west = example.replace("[-122, 45], [-122, 46]", "[-121.9, 45], [-121.9, 46]")
+  expect row(message, wider_west).reason
+    == "latitude 45.2, longitude -122 is in an overlap with west, and the first name wins"
+  expect row(located("town: Alder"), example.replace("Birch", "Alder")).reason
+    == "Alder is in an overlap with west, and the first name wins"
+}
+
+test "a fallback's reason gives the cause and the origin" {
+  alder = record("loc@caller", "town: Alder")
+  (message, cause) = each(
+    (invite([session]), "reference <loc@caller> names no body part"),
+    (invite([alder, alder, alder]), "reference <loc@caller> names 3 body parts"),
+    (invite([alder]).replace("cid:", "https:"), "the Geolocation header names no body part"),
+    (invite([alder]).replace("Geolocation", "Subject"), "there is no location reference"),
+    (located("town: Cedar"), "Cedar is in no area"),
+    (
+      located("oops"),
+      "the part named by reference <loc@caller> has a line that isn't a name and a value",
+    ),
+  )
+  expect row(message).line() == "f\tc1\teast\torigin\t{cause}; routed by origin trunk-12"
+  expect row(message.replace("trunk-12", "x")).line()
+    == "f\tc1\tregional\tdefault\t{cause}; origin x isn't in the table"
+}
+
+test "oddities in the capture are added to the reason" {
+  message = located("town: Alder")
+  expect row(message.replace("<cid:loc@caller>", "<cid:loc@caller>, <cid:b>")).reason
+    == "Alder is listed by town; there are several references, and only the first cid: counts"
+  expect row(message.replace("Content-Type: application/sdp", "oops")).reason
+    == "reference <loc@caller> may name more than one body part; routed by origin trunk-12; "
+      + "the message is malformed: {mime.RecoverableError.stray_line}"
+  expect row("").line()
+    == "f\t-\tregional\tdefault\tthere is no location reference; the call has no origin; "
+      + "the first line isn't an INVITE; the message was cut short"
+}
+
+test "a caller can't forge a line or a column" {
+  message = invite([]).replace("cid:loc", "cid:%0A%09%1B").replace("c1", "c\t1")
+  expect row(message).line().starts_with("f\tc�1\teast\torigin\treference <���@caller> names no")
+}
+
+test "a damaged message still gets a line" (damage: List<(u16, u8?)>) {
+  var message = located("latitude: 45.2\r\nlongitude: -122").into_bytes()
+  for (position, new_byte) in damage {
+    if message.is_empty() { break }
+    at = Int(position) % message.size
+    if new_byte is some(byte) { message[at] = byte } else { message.truncate(at) }
+  }
+
+  call = calls.parse(message)
+  line = Row.of_call("f", call, routing.decide(tables.parse(example), call)).line()
+  expect line.split('\t').get(2) is some("west" | "east" | "airport" | "regional")
+}
