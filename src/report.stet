@@ -1,11 +1,19 @@
 // Words each decision as one line of the report.
+import io
 import printf
 import ./areas { Choice }
 import ./calls { Call }
 import ./records { Location }
 import ./routing { Basis, Decision, Fallback }
 
-pub data Row { file: Text, call_id: Text?, point: Text, routed_by: RoutedBy, reason: Text }
+pub data Row {
+  file: Text,
+  call_id: Text?,
+  point: Text,
+  routed_by: RoutedBy,
+  reason: Text,
+  may_have_missed_a_call: Bool,
+}
 
 pub type RoutedBy = location | origin | default
 
@@ -19,7 +27,30 @@ pub fn Row.of_call(file: Str, call: Call, decision: Decision) -> Row {
   }
 
   clauses = [cause] + explain_origin(call, decision.basis) + warnings(call)
-  Row { file, call_id: call.id, point: decision.point, routed_by, reason: clauses.join("; ") }
+  Row {
+    file,
+    call_id: call.id,
+    point: decision.point,
+    routed_by,
+    reason: clauses.join("; "),
+    may_have_missed_a_call: call.condition is :several_messages,
+  }
+}
+
+pub fn Row.of_unreadable_file(file: Str, default_point: Str, error: io.Error) -> Row {
+  Row {
+    file,
+    call_id: none,
+    point: default_point,
+    routed_by: :default,
+    reason: "the file can't be read: {error.reason}",
+    may_have_missed_a_call: true,
+  }
+}
+
+pub fn summary(rows: [Row]) -> Text {
+  counts = RoutedBy.all.map(way => "{rows.count(row => row.routed_by == way)} by {way.name}")
+  "{rows.size.with_noun("call", "calls")}: {counts.join(", ")}"
 }
 
 // The five columns, with tabs between them and no line ending.

@@ -1,0 +1,22 @@
+INVITE urn:service:sos SIP/2.0
+Call-ID: call-4
+Origin: trunk-1
+Geolocation: <cid:loc@caller>
+Content-Type: multipart/mixed; boundary=part
+
+--part
+Content-Type: application/sdp
+
+v=0
+m=audio 49170 RTP/AVP 0
+--part
+Content-Type: application/x-location-record
+Content-ID: <loc@caller>
+
+town: Birch
+--part
+Content-Type: application/x-location-record
+Content-ID: <loc@caller>
+
+town: Alder
+--part--

@@ -1,0 +1,64 @@
+// These tests run the real main on a simulated machine.
+import server/scenarios { CommandResult, run_command, write_file }
+import ./messages { invite, record, session }
+
+const example: [u8] = embed "../example/table.json"
+
+fn alder() -> Text { invite([session, record("loc@caller", "town: Alder")]) }
+
+fn with_tool(scene: fn()) {
+  files = [("table.json", example), ("calls/b", alder().bytes), ("calls/a/empty", "".bytes)]
+  scenarios.run(main, autostart: false, files: files, scene)
+}
+
+const alder_columns = "c1\twest\tlocation\tAlder is listed by town"
+
+test "each file below the folder gets a line, in order of name" with scenarios {
+  with_tool(() => {
+    write_file("calls/c\td", alder())
+    expect run_command("table.json calls") == CommandResult {
+      stdout: "a/empty\t-\tregional\tdefault\tthere is no location reference; the call has no "
+        + "origin; the first line isn't an INVITE; the message was cut short\n"
+        + "b\t{alder_columns}\nc�d\t{alder_columns}\n",
+      stderr: "3 calls: 2 by location, 0 by origin, 1 by default\n",
+    }
+  })
+}
+
+test "one call can be routed by itself" with scenarios {
+  with_tool(() => {
+    expect run_command("table.json calls/b") == CommandResult {
+      stdout: "calls/b\t{alder_columns}\n",
+      stderr: "1 call: 1 by location, 0 by origin, 0 by default\n",
+    }
+  })
+}
+
+test "a file with two messages isn't passed off as one call" with scenarios {
+  with_tool(() => {
+    write_file("two", alder() + alder())
+    expect run_command("table.json two") == CommandResult {
+      exit_code: 1,
+      stdout: "two\tc1\teast\torigin\treference <loc@caller> may name more than one body part; "
+        + "routed by origin trunk-12; the file holds more messages, which weren't routed\n",
+      stderr: "1 call: 0 by location, 1 by origin, 0 by default\n"
+        + "route-calls: 1 file couldn't be read, or held several messages\n",
+    }
+  })
+}
+
+test "nothing is routed without a good table and a batch" with scenarios {
+  with_tool(() => {
+    missing = CommandResult { exit_code: 2, stderr: "route-calls: \"x\": no such file or folder\n" }
+    expect run_command("x calls") == missing
+    expect run_command("table.json x") == missing
+
+    write_file("bad", `{"default": "a", "answering_points": []}`)
+    expect run_command("bad calls") == CommandResult {
+      exit_code: 2,
+      stderr: "route-calls: bad: \"default\": isn't an answering point\n",
+    }
+
+    expect run_command("table.json").exit_code == 2
+  })
+}
