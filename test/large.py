@@ -1,0 +1,64 @@
+#!/usr/bin/env python3
+"""Routes a large archive against a grid of detailed areas, listed in two different orders."""
+import json
+import os
+import random
+import subprocess
+import time
+
+SIDE = 20  # The grid has SIDE * SIDE areas, each one degree square.
+STEPS = 500  # corners along each side of an area
+CALLS = int(os.environ.get("CALLS", 20_000))
+rng = random.Random(1)
+
+
+def name(x, y):
+    return f"point-{(x * SIDE + y) * 7 % SIDE**2:03}"  # Names don't follow the grid's order.
+
+
+def answering_point(x, y):
+    steps = [step / STEPS for step in range(STEPS)]
+    ring = [[x + s, y] for s in steps] + [[x + 1, y + s] for s in steps]
+    ring += [[x + 1 - s, y + 1] for s in steps] + [[x, y + 1 - s] for s in steps]
+    streets = [{"town": name(x, y), "street": f"Road {n}", "numbers": [1, 99]} for n in range(250)]
+    return {"name": name(x, y), "polygons": [[ring]], "addresses": streets}
+
+
+def message(fields, padding=""):
+    return (
+        "INVITE urn:service:sos SIP/2.0\r\nGeolocation: <cid:a>\r\n"
+        f"Content-Type: multipart/mixed; boundary=b\r\n\r\n--b\r\n\r\nv=0\r\n{padding}--b\r\n"
+        f"Content-Type: application/x-location-record\r\nContent-ID: <a>\r\n\r\n{fields}\r\n--b--\r\n"
+    )
+
+
+def random_call():
+    """Returns a record and its answering point. Many positions are on edges or corners."""
+    east, north = (rng.randrange(SIDE * 4 + 1) / 4 for _ in range(2))
+    columns, rows = ([n for n in range(SIDE) if n <= at <= n + 1] for at in (east, north))
+    point = min(name(x, y) for x in columns for y in rows)
+    if rng.randrange(3) == 0:
+        return f"town: {point}\r\nstreet: road {rng.randrange(250)}\r\nnumber: 5", point
+    return f"latitude: {north}\r\nlongitude: {east}", point
+
+
+os.mkdir("calls")
+expected = []
+for index in range(CALLS):
+    fields, point = random_call()
+    with open(f"calls/{index:07}", "w") as file:
+        file.write(message(fields, "a=x\r\n" * 4_000_000 if index == 0 else ""))
+    expected.append([f"{index:07}", "-", point, "location"])
+
+points = [answering_point(x, y) for x in range(SIDE) for y in range(SIDE)]
+reports = []
+for _ in range(2):
+    rng.shuffle(points)
+    with open("table.json", "w") as file:
+        file.write(json.dumps({"default": name(0, 0), "answering_points": points}))
+    start = time.monotonic()
+    reports.append(subprocess.check_output([os.environ["PROGRAM"], "table.json", "calls"], text=True))
+    print(f"{CALLS} calls took {time.monotonic() - start:.1f} s")
+
+assert [line.split("\t")[:4] for line in reports[0].splitlines()] == expected
+assert reports[0] == reports[1]
