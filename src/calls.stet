@@ -25,15 +25,12 @@ pub data Call {
 }
 
 pub fn parse(capture: [u8]) -> Call {
-  (request_line, rest) = capture.trim_start().cut('\n')
-  message = rest else []
-
-  // A line that was cut short is left out, or the origin trunk-12 could be read as trunk-1.
-  headers = mime.Headers.parse(message[..start_of_last_line(message)])
+  message = split_message(capture)
+  headers = mime.Headers.parse(message.header)
   uris = headers.get_all("geolocation").flat_map(value => bracketed_uris(value))
   (parts, condition) = read_body(headers, message)
   Call {
-    is_invite: is_invite_line(request_line),
+    is_invite: is_invite_line(message.first_line),
     id: header_text(headers, "call-id") else header_text(headers, "i"),
     origin: header_text(headers, "origin"),
     reference: if headers.get("geolocation") is none { :missing } else { first_reference(uris) },
@@ -43,8 +40,51 @@ pub fn parse(capture: [u8]) -> Call {
   }
 }
 
-fn start_of_last_line(bytes: [u8]) -> Size {
-  if bytes.find_last('\n') is some(at) { at + 1 } else { 0 }
+// `body` is none if the capture ends before the header does.
+type Message {
+  first_line: [u8],
+  header: List<u8>,
+  has_stray_line: Bool,
+  after_first_line: [u8],
+  body: [u8]?,
+}
+
+// The header keeps only whole lines that belong to a field. Otherwise a cut could turn the origin
+// trunk-12 into trunk-1, and a stray line could join the origin's value or hide it.
+fn split_message(capture: [u8]) -> Message {
+  (first_line, after_first_line) = capture.trim_start().cut('\n')
+  var message = Message {
+    first_line,
+    header: [],
+    has_stray_line: false,
+    after_first_line: after_first_line else [],
+    body: none,
+  }
+
+  var rest = if starts_field(first_line) { capture.trim_start() } else { message.after_first_line }
+  var is_in_field = false
+  while rest.cut('\n') is (line, some(after)) {
+    rest = after
+    if line is [] | ['\r'] {
+      message.body = after
+      break
+    }
+
+    is_in_field = starts_field(line) or (is_in_field and line[0] is ' ' | '\t')
+    if is_in_field {
+      message.header.append(concat([line, "\n"]))
+    } else {
+      message.has_stray_line = true
+    }
+  }
+
+  message
+}
+
+fn starts_field(line: [u8]) -> Bool {
+  (padded_name, some(_)) = line.cut(':') else return false
+  name = padded_name.trim_end()
+  not name.is_empty() and name.all(byte => byte is '!'..='~')
 }
 
 // It may have other text in front, such as the end of a message that was cut short.
@@ -81,7 +121,7 @@ fn first_reference(uris: [List<u8>]) -> Reference {
   :unusable
 }
 
-fn read_body(headers: mime.Headers, message: [u8]) -> (List<BodyPart>, Condition) {
+fn read_body(headers: mime.Headers, message: Message) -> (List<BodyPart>, Condition) {
   entity = mime_entity(headers, message)
   (root, problems) = mime.parse(entity, mime.Limits {})
   var parts = List<BodyPart>()
@@ -90,29 +130,34 @@ fn read_body(headers: mime.Headers, message: [u8]) -> (List<BodyPart>, Condition
 }
 
 // Returns the message in the form that the MIME parser should see.
-fn mime_entity(headers: mime.Headers, message: [u8]) -> List<u8> {
-  // A cut in the middle of a field's name would make a short body look like a malformed one.
-  last_line_at = start_of_last_line(message)
-  last_line = message[last_line_at..]
-  kept = if last_line.has(':') or last_line.starts_with("--") {
-    message
-  } else {
-    message[..last_line_at]
-  }
+fn mime_entity(headers: mime.Headers, message: Message) -> List<u8> {
+  var entity = copy message.header
 
   // SIP lets Content-Type be shortened to c, which MIME doesn't.
   if headers.get("content-type") is none and headers.get("c") is some(content_type) {
-    return concat(["Content-Type: ", content_type, "\r\n", kept])
+    entity.append(concat(["Content-Type: ", content_type, "\r\n"]))
   }
 
-  kept
+  entity.extend("\r\n")
+  if message.body is some(body) { entity.extend(without_cut_field_name(body)) }
+  entity
 }
 
-fn condition_of(message: [u8], problems: [mime.RecoverableError]) -> Condition {
-  if message.split('\n').any(line => is_invite_line(line)) { return :several_messages }
+// A cut in the middle of a field's name would make a short body look like a malformed one.
+fn without_cut_field_name(body: [u8]) -> [u8] {
+  last_line_at = if body.find_last('\n') is some(at) { at + 1 } else { 0 }
+  last_line = body[last_line_at..]
+  if last_line.has(':') or last_line.starts_with("--") { body } else { body[..last_line_at] }
+}
 
-  has_blank_line = message.contains("\n\r\n") or message.contains("\n\n")
-  if not has_blank_line and not problems.has(:stray_line) { return :cut_short }
+fn condition_of(message: Message, problems: [mime.RecoverableError]) -> Condition {
+  if message.after_first_line.split('\n').any(line => is_invite_line(line)) {
+    return :several_messages
+  }
+
+  // If the blank line was lost, the stray line is a boundary, and the first part is hidden.
+  if message.has_stray_line { return :malformed(:stray_line) }
+  if message.body is none { return :cut_short }
   if problems.first_where(problem => problem is not :missing_final_boundary) is some(problem) {
     return :malformed(problem)
   }

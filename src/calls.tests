@@ -25,6 +25,7 @@ test "a message reads the same in each way of writing it" {
     ("INVITE", "\r\nINVITE"),
     ("\r\n", "\n"),
     ("Call-ID:", "i:"),
+    ("Origin:", "Origin :"),
     ("Content-Type: multi", "c: multi"),
     ("Geolocation: ", "GEOLOCATION:\r\n "),
     ("<cid:loc@caller>", "<CID:loc%40caller>;inserted-by=phone"),
@@ -93,4 +94,21 @@ test "a record that can't be read says why" {
   damaged = usual().replace("\r\ntown", "Content-Transfer-Encoding: rot13\r\n\r\ntown")
   expect parse(damaged).parts[1].content == :flawed(:undecodable)
   expect parse(usual().replace(alder, "town:")).parts[1].content == :flawed(:empty)
+}
+
+test "a stray line in the header doesn't disturb the fields around it" {
+  field = each("Call-ID", "Origin", "Geolocation", "Content-Type: multi")
+  stray = each("oops", "oops\r\n and more", "not a: field")
+  expect parse(usual().replace(field, "{stray}\r\n{field}"))
+    == Call { ..usual_call(), condition: :malformed(:stray_line) }
+}
+
+test "a capture with no request line keeps its first field" {
+  expect parse(usual().trim_prefix("INVITE urn:service:sos SIP/2.0\r\n"))
+    == Call { ..usual_call(), is_invite: false }
+}
+
+test "a lost blank line can't hide a second part with the same identifier" {
+  twice = invite([record("loc@caller", alder), record("loc@caller", alder)])
+  expect parse(twice.replace("outer\r\n\r\n", "outer\r\n")).condition == :malformed(:stray_line)
 }
