@@ -49,7 +49,8 @@ pub fn Row.of_unreadable_file(file: Str, default_point: Str, error: io.Error) ->
 }
 
 pub fn summary(rows: [Row]) -> Text {
-  counts = RoutedBy.all.map(way => "{rows.count(row => row.routed_by == way)} by {way.name}")
+  counts =
+    RoutedBy.all.map(way => "{rows.count(row => row.routed_by == way).with_commas()} by {way.name}")
   "{rows.size.with_noun("call", "calls")}: {counts.join(", ")}"
 }
 
