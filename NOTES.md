@@ -23,3 +23,28 @@
    checked first, and never falls between the two.
 5. No call is routed on half a location record.
 6. Nothing that a caller sends can add a line or a column to the report.
+
+## Other rules that a user would notice
+- Content identifiers and origins are compared exactly, including case. A reference's percent
+  escapes are decoded first, and a Content-ID may leave out its angle brackets.
+- Every part counts toward "exactly one", whatever its type, including those of nested multiparts.
+  The parts of an attached message don't, and a body that isn't multipart has no parts.
+- A part is whole only if a boundary line follows it. Content-Length is ignored.
+- A message is malformed, and routes by origin, if a header has a line that isn't a field, a
+  multipart's boundary never appears, parts follow the closing boundary, or a part is
+  message/partial. So is one with over 10,000 parts, 100 levels of nesting or 1 MiB in one header.
+- A file with a second INVITE line gets one decision, by origin, and the run exits with 1.
+- A file that doesn't begin with an INVITE line is still routed, and the reason says so.
+- Hidden files in the batch count as calls. Links and pipes in it aren't read, and go to the default.
+- If `Origin` or `Call-ID` is repeated, the first counts. The short names `i` and `c` are accepted.
+- In a record, names ignore case, and blank or unknown fields are skipped. A repeated field makes the
+  record unusable.
+- A record with a latitude or a longitude is routed by position. Its address isn't tried, even if
+  the position is invalid or in no area.
+- Coordinates are rounded to seven decimal places, which is about a centimeter. Edges are straight
+  in longitude and latitude, so an area that crosses the 180th meridian has to be split there.
+- Neighbors should list the same corners along a slanted boundary, or rounding may leave a sliver.
+- Towns and streets ignore case, but "Rd" isn't "Road". The house number 12B counts as 12.
+- Names sort by their bytes, so capitals come before lower case.
+- A table with an unknown field, a repeated name or a repeated origin is refused. Overlaps aren't.
+- In the report, a missing Call-ID is `-`, and a control character is U+FFFD.
