@@ -143,12 +143,17 @@ fn mime_entity(headers: mime.Headers, message: Message) -> List<u8> {
   entity
 }
 
-// A cut in the middle of a field's name would make a short body look like a malformed one.
+// A cut in the middle of a field's name would make a short body look like a malformed one. Any
+// other last line is kept, since it may be a boundary or the rest of a folded Content-ID.
 fn without_cut_field_name(body: [u8]) -> [u8] {
   last_line_at = if body.find_last('\n') is some(at) { at + 1 } else { 0 }
-  last_line = body[last_line_at..]
-  if last_line.has(':') or last_line.starts_with("--") { body } else { body[..last_line_at] }
+  last_line = body[last_line_at..].trim_end()
+  is_cut_name = last_line.all(byte => name_bytes.has(byte)) and not last_line.starts_with("--")
+  if is_cut_name { body[..last_line_at] } else { body }
 }
+
+// What SIP allows in a field's name (RFC 3261).
+const name_bytes = ascii_set_where(c => c.is_letter() or c.is_digit() or "-.!%*_+`'~".has(c))
 
 fn condition_of(message: Message, problems: [mime.RecoverableError]) -> Condition {
   if message.after_first_line.split('\n').any(line => is_invite_line(line)) {

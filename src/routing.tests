@@ -58,3 +58,11 @@ test "a location in no area falls back to the origin, and then to the default" {
     is Decision { point: "regional", basis: :by_default(:in_no_area(_)) }
   expect route("") == Decision { point: "regional", basis: :by_default(:no_reference) }
 }
+
+test "a second part counts when the capture ends with its identifier" {
+  first = invite([record("loc@caller", in_west)]).replace("--outer--", "--outer")
+  expect route(first + "Content-ID:\r\n <loc@caller>") == by_origin(:names_several_parts(2))
+  expect route(first + "Content-ID: <loc\r\n\t@caller>") == by_origin(:names_several_parts(2))
+  expect route(first + "Content-ID:\r\n<loc@caller>") == by_origin(:parts_may_be_hidden)
+  expect route(first + each("Content-I", "X_y.z", "Content-ID:\r\n ")).point == "west"
+}
