@@ -26,7 +26,8 @@
 
 ## Other rules that a user would notice
 - Content identifiers and origins are compared exactly, including case. A reference's percent
-  escapes are decoded first, and a Content-ID may leave out its angle brackets.
+  escapes are decoded first. A Content-ID may lack either or both of its angle brackets, and its
+  comments and spaces are ignored. One that's cut short counts as far as it was captured.
 - Every part counts toward "exactly one", whatever its type, including those of nested multiparts.
   The parts of an attached message don't, and a body that isn't multipart has no parts.
 - A part is whole only if a boundary line follows it. Content-Length is ignored.
@@ -36,7 +37,8 @@
 - A file with a second INVITE line gets one decision, by origin, and the run exits with 1.
 - A file that doesn't begin with an INVITE line is still routed, and the reason says so.
 - Hidden files in the batch count as calls. Links and pipes in it aren't read, and go to the default.
-- If `Origin` or `Call-ID` is repeated, the first counts. The short names `i` and `c` are accepted.
+- If `Origin`, `Call-ID` or `Content-Type` is repeated, the first counts, even if it's blank. In the
+  call's own header, `i` and `c` are short names for the last two.
 - In a record, names ignore case, and blank or unknown fields are skipped. A repeated field makes the
   record unusable.
 - A record with a latitude or a longitude is routed by position. Its address isn't tried, even if

@@ -28,10 +28,10 @@ pub fn parse(capture: [u8]) -> Call {
   message = split_message(capture)
   headers = mime.Headers.parse(message.header)
   uris = headers.get_all("geolocation").flat_map(value => bracketed_uris(value))
-  (parts, condition) = read_body(headers, message)
+  (parts, condition) = read_body(message)
   Call {
     is_invite: is_invite_line(message.first_line),
-    id: header_text(headers, "call-id") else header_text(headers, "i"),
+    id: header_text(headers, "call-id"),
     origin: header_text(headers, "origin"),
     reference: if headers.get("geolocation") is none { :missing } else { first_reference(uris) },
     has_several_references: uris.size > 1,
@@ -72,7 +72,7 @@ fn split_message(capture: [u8]) -> Message {
 
     is_in_field = starts_field(line) or (is_in_field and line[0] is ' ' | '\t')
     if is_in_field {
-      message.header.append(concat([line, "\n"]))
+      message.header.append(concat([with_long_name(line), "\n"]))
     } else {
       message.has_stray_line = true
     }
@@ -85,6 +85,17 @@ fn starts_field(line: [u8]) -> Bool {
   (padded_name, some(_)) = line.cut(':') else return false
   name = padded_name.trim_end()
   not name.is_empty() and name.all(byte => byte is '!'..='~')
+}
+
+// SIP lets some names be shortened, which MIME doesn't. A short name is the same field as its long
+// one, so whichever comes first counts.
+fn with_long_name(line: [u8]) -> List<u8> {
+  (name, some(value)) = line.cut(':') else return line
+  match name.trim_end() {
+    ['i' | 'I'] => concat(["Call-ID:", value])
+    ['c' | 'C'] => concat(["Content-Type:", value])
+    else => line
+  }
 }
 
 // It may have other text in front, such as the end of a message that was cut short.
@@ -121,8 +132,8 @@ fn first_reference(uris: [List<u8>]) -> Reference {
   :unusable
 }
 
-fn read_body(headers: mime.Headers, message: Message) -> (List<BodyPart>, Condition) {
-  entity = mime_entity(headers, message)
+fn read_body(message: Message) -> (List<BodyPart>, Condition) {
+  entity = mime_entity(message)
   (root, problems) = mime.parse(entity, mime.Limits {})
   var parts = List<BodyPart>()
   collect_parts(root, entity.size, edit parts)
@@ -130,14 +141,8 @@ fn read_body(headers: mime.Headers, message: Message) -> (List<BodyPart>, Condit
 }
 
 // Returns the message in the form that the MIME parser should see.
-fn mime_entity(headers: mime.Headers, message: Message) -> List<u8> {
+fn mime_entity(message: Message) -> List<u8> {
   var entity = copy message.header
-
-  // SIP lets Content-Type be shortened to c, which MIME doesn't.
-  if headers.get("content-type") is none and headers.get("c") is some(content_type) {
-    entity.append(concat(["Content-Type: ", content_type, "\r\n"]))
-  }
-
   entity.extend("\r\n")
   if message.body is some(body) { entity.extend(without_cut_field_name(body)) }
   entity
@@ -179,11 +184,27 @@ fn collect_parts(parent: mime.Part, message_size: Size, edit found: List<BodyPar
   }
 }
 
-// Some senders leave out the angle brackets.
 fn content_ids(part: mime.Part) -> List<Text> {
-  part.headers.get_all("content-id").flat_map(value => {
-    if value.has('<') { mime.parse_message_ids(value) } else { [value.utf8_lossy()] }
-  })
+  part.headers.get_all("content-id").flat_map(value => read_ids(value))
+}
+
+// Some senders leave out the angle brackets, and a cut may lose the closing one, so they're put
+// back. A spare bracket is ignored.
+fn read_ids(value: [u8]) -> List<Text> {
+  ids = mime.parse_message_ids(concat([value, ">"]))
+  if not ids.is_empty() { return ids }
+  mime.parse_message_ids(concat(["<", without_open_comment(value), ">"]))
+}
+
+// A comment that was cut short would swallow the closing bracket. Comments may nest.
+fn without_open_comment(value: [u8]) -> [u8] {
+  var opened = List<Size>()
+  for at, byte in value {
+    if byte == '(' { opened.push(at) }
+    if byte == ')' { _ = opened.pop() }
+  }
+
+  if opened.first() is some(at) { value.first_items(at) } else { value }
 }
 
 fn read_content(part: mime.Part, message_size: Size) -> Content {

@@ -112,3 +112,23 @@ test "a lost blank line can't hide a second part with the same identifier" {
   twice = invite([record("loc@caller", alder), record("loc@caller", alder)])
   expect parse(twice.replace("outer\r\n\r\n", "outer\r\n")).condition == :malformed(:stray_line)
 }
+
+test "the first of a repeated field counts, by its long name or its short one" {
+  later = each(
+    "Origin: trunk-1",
+    "ORIGIN:",
+    "Call-ID: c2",
+    "i: c2",
+    "Content-Type: text/plain",
+    "c: text/plain",
+  )
+  message = usual()
+    .replace("Call-ID:", each("Call-ID:", "I :"))
+    .replace("Content-Type: multi", each("Content-Type: multi", "c: multi"))
+  expect parse(message.replace("=outer\r\n", "=outer\r\n{later}\r\n")) == usual_call()
+}
+
+test "a blank field isn't replaced by a later one" {
+  expect parse(usual().replace("Origin:", "Origin:\r\nOrigin:")).origin is none
+  expect parse(usual().replace("Call-ID:", "Call-ID: \r\n{each("Call-ID", "i")}:")).id is none
+}

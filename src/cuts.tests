@@ -8,6 +8,10 @@ table Spelling | before: Str                      | after: Str {
   tight        | "content-id:<"                   | ">"
   commented    | "Content-ID : (a:b) <"           | "> (c)"
   bare         | "Content-ID: "                   | ""
+  bare_noted   | "Content-ID: (a) "               | " (<c> (d))"
+  unopened     | "Content-ID: "                   | ">"
+  unclosed     | "Content-ID: <"                  | ""
+  listed       | "Content-ID: <x> <"              | ">"
   folded       | "Content-ID:\n <"                | ">"
   folded_bare  | "Content-ID:\n\t"                | ""
   repeated     | "Content-ID: <x>\nContent-ID: <" | ">"
@@ -70,9 +74,9 @@ fn Sample.write_part(edit self, part: Part) {
 
   var id_end = 0
   if part.id is some((id, spelling)) {
-    @write("{spelling.before}{id.text}{spelling.after.first_bytes(1)}")
+    @write("{spelling.before}{id.text}")
     id_end = @text.size
-    @write("{spelling.after.trim_prefix(">")}\n")
+    @write("{spelling.after}\n")
   }
 
   @landmarks.push(Landmark { part, id_end, whole_at: none })
