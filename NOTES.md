@@ -39,6 +39,7 @@
 - Hidden files in the batch count as calls. Links and pipes in it aren't read, and go to the default.
 - If `Origin`, `Call-ID` or `Content-Type` is repeated, the first counts, even if it's blank. In the
   call's own header, `i` and `c` are short names for the last two.
+- A field of the call's header is left out if the capture ends inside one of its lines.
 - In a record, names ignore case, and blank or unknown fields are skipped. A repeated field makes the
   record unusable.
 - A record with a latitude or a longitude is routed by position. Its address isn't tried, even if

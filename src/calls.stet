@@ -62,14 +62,15 @@ fn split_message(capture: [u8]) -> Message {
   }
 
   var rest = if starts_field(first_line) { capture.trim_start() } else { message.after_first_line }
-  var is_in_field = false
+  var is_in_field = false, field_at = 0
   while rest.cut('\n') is (line, some(after)) {
     rest = after
     if line is [] | ['\r'] {
       message.body = after
-      break
+      return message
     }
 
+    if starts_field(line) { field_at = message.header.size }
     is_in_field = starts_field(line) or (is_in_field and line[0] is ' ' | '\t')
     if is_in_field {
       message.header.append(concat([with_long_name(line), "\n"]))
@@ -78,6 +79,8 @@ fn split_message(capture: [u8]) -> Message {
     }
   }
 
+  // The capture ends in a folded line, so the field that it continues isn't whole either.
+  if is_in_field and rest is [' ' | '\t', ..] { message.header.truncate(field_at) }
   message
 }
 

@@ -132,3 +132,12 @@ test "a blank field isn't replaced by a later one" {
   expect parse(usual().replace("Origin:", "Origin:\r\nOrigin:")).origin is none
   expect parse(usual().replace("Call-ID:", "Call-ID: \r\n{each("Call-ID", "i")}:")).id is none
 }
+
+test "an origin that is cut in its second line isn't taken for a shorter one" {
+  start = "INVITE urn:service:sos SIP/2.0\r\nCall-ID: c1\r\nOrigin: cell\r\n"
+  expect parse(start + " 17\r\n").origin == "cell 17"
+  expect parse(start + "Geo").origin == "cell"
+
+  call = parse(start + each(" ", " 1", "\t17\r", " 17\r\n n"))
+  expect call.origin is none and call.id == "c1"
+}
