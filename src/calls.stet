@@ -111,14 +111,33 @@ fn header_text(headers: mime.Headers, name: Str) -> Text? {
   if value.is_empty() { none } else { value.utf8_lossy() }
 }
 
+// Brackets inside a parameter's quoted value don't count.
 fn bracketed_uris(value: [u8]) -> List<List<u8>> {
   var uris = List<List<u8>>(), rest = value
-  while rest.cut('<') is (_, some(opened)) and opened.cut('>') is (uri, some(after)) {
+  while rest.find_in(openers) is some(at) {
+    if rest[at] == '"' {
+      rest = after_closing_quote(rest[at + 1..])
+      continue
+    }
+
+    (uri, some(after)) = rest[at + 1..].cut('>') else break
     uris.push(uri.trim())
     rest = after
   }
 
   uris
+}
+
+const openers = ascii_set(`<"`)
+
+fn after_closing_quote(quoted: [u8]) -> [u8] {
+  var is_escaped = false
+  for at, byte in quoted {
+    if byte == '"' and not is_escaped { return quoted[at + 1..] }
+    is_escaped = byte == '\\' and not is_escaped
+  }
+
+  []
 }
 
 // A cid: URL is a content identifier with percent escapes (RFC 2392).

@@ -141,3 +141,9 @@ test "an origin that is cut in its second line isn't taken for a shorter one" {
   call = parse(start + each(" ", " 1", "\t17\r", " 17\r\n n"))
   expect call.origin is none and call.id == "c1"
 }
+
+test "a quoted parameter isn't a reference" {
+  quoted = each(`"<cid:b>"`, `"\"<cid:b>"`, `"\\"`)
+  expect with_reference("<cid:loc@caller>;note={quoted}") == usual_call()
+  expect with_reference("<tel>;note={quoted}, <cid:a>").reference == :content_id("a")
+}
