@@ -31,15 +31,47 @@ pub type AddressSet {
   blocks: Map<(Text, Text), List<Block>> = Map(),
 }
 
-pub fn AddressSet.new() -> AddressSet { AddressSet {} }
+spec fn Address.is_in(self, town: Str) -> Bool { @town == unicode.name_key(town) }
 
-pub fn AddressSet.add_town(edit self, town: Str) { @towns.add(unicode.name_key(town)) }
+spec fn Address.is_on(self, town: Str, street: Str) -> Bool {
+  @is_in(town) and @street == unicode.name_key(street)
+}
+
+// Together, the claims from here on say what `find` gives after any entries, in any order. An entry
+// covers just its own addresses, and never displaces another of its kind or a narrower one.
+pub fn AddressSet.new() -> AddressSet {
+  claim every address: Address { result.find(address) is none }
+
+  AddressSet {}
+}
+
+pub fn AddressSet.add_town(edit self, town: Str) {
+  claim every address: Address {
+    had = (old self).find(address)
+    @find(address) == if address.is_in(town) and had is none { some(Detail.town) } else { had }
+  }
+
+  @towns.add(unicode.name_key(town))
+}
 
 pub fn AddressSet.add_street(edit self, town: Str, street: Str) {
+  claim every address: Address {
+    had = (old self).find(address)
+    is_narrowest = address.is_on(town, street) and had != :house_number
+    @find(address) == if is_narrowest { some(Detail.street) } else { had }
+  }
+
   @streets.add((unicode.name_key(town), unicode.name_key(street)))
 }
 
 pub fn AddressSet.add_block(edit self, town: Str, street: Str, block: Block) {
+  claim every address: Address {
+    is_covered = address.is_on(town, street)
+      and address.number is some(number)
+      and block.first <= number <= block.last
+    @find(address) == if is_covered { some(Detail.house_number) } else { (old self).find(address) }
+  }
+
   @blocks.get_or_insert((unicode.name_key(town), unicode.name_key(street)), []).push(block)
 }
 
@@ -66,6 +98,16 @@ test "the narrowest entry is found, whatever the case" {
     == :street
   expect set.find(Address("Évry", each("High Street", ""), "12")) == :town
   expect set.find(Address("Alder", "Mill Road", "12")) is none
+}
+
+test "every range of numbers on a street is kept" {
+  var set = AddressSet()
+  for first in [30, 10, 50] {
+    set.add_block("Alder", "Mill Road", Block { first, last: first + 9 })
+  }
+
+  expect set.find(Address("Alder", "Mill Road", each("10", "39", "55"))) == :house_number
+  expect set.find(Address("Alder", "Mill Road", each("9", "20", "49", "60"))) is none
 }
 
 test "an address is described as it was written" {
