@@ -27,6 +27,8 @@ pub fn AnsweringPoint.fit(self, location: Location) -> Fit? {
 
 fn AnsweringPoint.fit_position(self, position: Position) -> Fit? {
   claim (result is none) == every polygon in @polygons { polygon.place(position) is :outside }
+  claim (result == :inside) == any polygon in @polygons { polygon.place(position) is :inside }
+  claim result is none | some(:inside | :on_boundary)
 
   var fit: Fit? = none
   for polygon in @polygons {
@@ -94,4 +96,14 @@ pub proof fn order_does_not_matter(a: [AnsweringPoint], b: [AnsweringPoint], loc
   require is_permutation(a, b)
 
   claim choose(a, location)?.winner.name == choose(b, location)?.winner.name
+}
+
+// A position on an area's outline always has a taker, so it can't fall between two neighbors. It
+// goes to that area, or to one whose name sorts earlier.
+pub proof fn a_boundary_is_never_left_out(points: [AnsweringPoint], position: Position) {
+  claim every point in points {
+    if any polygon in point.polygons { geometry.is_on_ring(polygon.outline, position) } {
+      choose(points, :position(position)) is some(choice) and choice.winner.name <= point.name
+    }
+  }
 }

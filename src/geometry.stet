@@ -30,7 +30,24 @@ pub type Placement = inside | on_boundary | outside
 // How a straight edge meets a position, or the ray that runs due east from it.
 type Contact = touches | crosses_ray | misses
 
+// The position is in line with the two ends, and between them.
+spec fn is_on_edge(a: Position, b: Position, position: Position) -> Bool {
+  (b.longitude - a.longitude) * (position.latitude - a.latitude)
+      == (b.latitude - a.latitude) * (position.longitude - a.longitude)
+    and min(a.latitude, b.latitude) <= position.latitude <= max(a.latitude, b.latitude)
+    and min(a.longitude, b.longitude) <= position.longitude <= max(a.longitude, b.longitude)
+}
+
 fn contact(start: Position, end: Position, position: Position) -> Contact {
+  claim (result is :touches) == is_on_edge(start, end, position)
+
+  // The ray crosses no edge that is wholly west of it, and each one to the east that spans it.
+  claim if position.longitude > max(start.longitude, end.longitude) { result is :misses }
+  claim if position.longitude < min(start.longitude, end.longitude) {
+    (result is :crosses_ray)
+      == ((start.latitude <= position.latitude) != (end.latitude <= position.latitude))
+  }
+
   (south, north) = if start.latitude <= end.latitude { (start, end) } else { (end, start) }
   if not south.latitude <= position.latitude <= north.latitude { return :misses }
 
@@ -59,9 +76,32 @@ pub proof fn an_edge_is_the_same_from_both_ends(a: Position, b: Position, positi
 // The corners in order. An edge joins the last to the first.
 pub type Ring = List<Position> where it.size >= 3
 
+spec fn corner_before(ring: Ring, index: Int) -> Position {
+  if 0 < index <= ring.size { ring[index - 1] } else { ring[ring.size - 1] }
+}
+
+pub spec fn is_on_ring(ring: Ring, position: Position) -> Bool {
+  any index, corner in ring { is_on_edge(corner_before(ring, index), corner, position) }
+}
+
 fn place_in_ring(ring: Ring, position: Position) -> Placement {
+  claim (result is :on_boundary) == is_on_ring(ring, position)
+
+  // So a box around the corners can be used to rule a position out.
+  claim if every corner in ring { corner.latitude < position.latitude } { result is :outside }
+  claim if every corner in ring { corner.latitude > position.latitude } { result is :outside }
+  claim if every corner in ring { corner.longitude < position.longitude } { result is :outside }
+  claim if every corner in ring { corner.longitude > position.longitude } { result is :outside }
+
   var is_inside = false, previous = ring[ring.size - 1]
-  for corner in ring {
+  for index, corner in ring {
+    invariant previous == corner_before(ring, index)
+    invariant if every other in ring { other.longitude > position.longitude } {
+      is_inside
+        == ((previous.latitude <= position.latitude)
+          != (ring[ring.size - 1].latitude <= position.latitude))
+    }
+
     match contact(previous, corner, position) {
       :touches => return :on_boundary
       :crosses_ray => is_inside = not is_inside
@@ -78,6 +118,8 @@ fn place_in_ring(ring: Ring, position: Position) -> Placement {
 type Bounds { south: Int, north: Int, west: Int, east: Int }
 
 fn Bounds.around(ring: Ring) -> Bounds {
+  claim every corner in ring { result.has(corner) }
+
   Position { latitude, longitude } = ring[0]
   var bounds = Bounds { south: latitude, north: latitude, west: longitude, east: longitude }
   for corner in ring {
@@ -94,15 +136,27 @@ fn Bounds.has(self, position: Position) -> Bool {
   @south <= position.latitude <= @north and @west <= position.longitude <= @east
 }
 
-pub type Polygon { outline: Ring, holes: List<Ring>, bounds: Bounds }
+pub type Polygon { pub readonly outline: Ring, pub readonly holes: List<Ring>, bounds: Bounds }
+  claim every corner in @outline { @bounds.has(corner) }
 
 pub fn Polygon.new(take outline: Ring, take holes: List<Ring> = []) -> Polygon {
+  claim result.outline == old outline and result.holes == old holes
+
   bounds = Bounds.around(outline)
   Polygon { outline, holes, bounds }
 }
 
 // The edge of a hole is part of the boundary.
 pub fn Polygon.place(self, position: Position) -> Placement {
+  // Every hole counts, and the box never changes the answer.
+  claim (result is :inside)
+    == (place_in_ring(@outline, position) is :inside
+      and every hole in @holes { place_in_ring(hole, position) is :outside })
+  claim (result is :on_boundary)
+    == (is_on_ring(@outline, position)
+      or (place_in_ring(@outline, position) is :inside
+        and any hole in @holes { is_on_ring(hole, position) }))
+
   if not @bounds.has(position) { return :outside }
   in_outline = place_in_ring(@outline, position)
   if in_outline is not :inside { return in_outline }

@@ -27,6 +27,14 @@ test "a hole is outside, and its edge is boundary" {
   expect polygon.place(at(11, 5)) == :outside
 }
 
+test "every hole counts" {
+  polygon = Polygon(square(0, 10), [square(1, 3), square(4, 6), square(7, 9)])
+  middle = each(2, 5, 8)
+  expect polygon.place(at(middle, middle)) == :outside
+  expect polygon.place(at(middle + 1, middle)) == :on_boundary
+  expect polygon.place(at(2, 8)) == :inside
+}
+
 test "a diagonal across the whole Earth is exact" {
   west = -1_800_000_000
   south = -900_000_000
