@@ -31,6 +31,16 @@ spec fn falls_back_for(basis: Basis) -> Fallback? {
 }
 
 pub fn decide(routes: RoutingTable, call: Call) -> Decision {
+  // However a call is routed, it goes to an answering point in the table.
+  claim tables.has_point(routes.points, result.point)
+
+  // A call is never sent, by its location, to an answering point that doesn't serve it.
+  claim if result.basis is :by_location(location, _) {
+    any point in routes.points {
+      point.name == result.point and point.fit(location) is not none
+    }
+  }
+
   // A location comes only from the one part that the reference names.
   claim if result.basis is :by_location(location, _) {
     call.reference is :content_id(id)

@@ -5,10 +5,26 @@ import ./addresses { AddressSet, Block }
 import ./areas { AnsweringPoint }
 import ./geometry { Polygon, Position, Ring }
 
-pub data RoutingTable {
-  points: List<AnsweringPoint>,
-  origins: Map<Text, Text>,  // the name of each origin's answering point
-  default_point: Text,
+pub type RoutingTable {
+  pub readonly points: List<AnsweringPoint>,
+  pub readonly origins: Map<Text, Text>,  // the name of each origin's answering point
+  pub readonly default_point: Text,
+}
+  // A call that falls back has somewhere to go.
+  claim has_point(@points, @default_point)
+  claim every _, name in @origins { has_point(@points, name) }
+  // A name in the report is the table's own, and means just one answering point.
+  claim every point in @points { is_printable(point.name) }
+  claim every i in 0..@points.size {
+    every j in 0..i { @points[i].name != @points[j].name }
+  }
+
+pub spec fn has_point(points: [AnsweringPoint], name: Text) -> Bool {
+  any point in points { point.name == name }
+}
+
+pub spec fn is_printable(text: Str) -> Bool {
+  not text.chars.remaining().any(c => c.is_unsafe_to_print())
 }
 
 pub fn parse(source: [u8]) -> RoutingTable {
@@ -17,6 +33,13 @@ pub fn parse(source: [u8]) -> RoutingTable {
 
   var points = List<AnsweringPoint>(), names = Set<Text>(), origins = Map<Text, Text>()
   for node in document.at("answering_points").items() {
+    invariant every name in names { has_point(points, name) }
+    invariant every earlier in points { names.has(earlier.name) and is_printable(earlier.name) }
+    invariant every _, name in origins { names.has(name) }
+    invariant every i in 0..points.size {
+      every j in 0..i { points[i].name != points[j].name }
+    }
+
     point = read_point(node)
     if not names.add(point.name) { fail node.at("name").error("is already in use") }
     for origin_node in optional_items(node.at("origins")) {
@@ -51,6 +74,8 @@ fn optional_items(node: json.Node) -> json.Items {
 
 // The name of an answering point or an origin, which is compared and printed exactly.
 fn read_identifier(node: json.Node) -> Text {
+  claim if succeeds { is_printable(result) }
+
   text = node.text(min: 1)
   if text != text.trim() or text.char_list().any(c => c.is_unsafe_to_print()) {
     fail node.error("has a control character, or a space at either end")
