@@ -5,6 +5,7 @@ import ./areas { Choice }
 import ./calls { Call }
 import ./records { Location }
 import ./routing { Basis, Decision, Fallback }
+import ./tables
 
 pub data Row {
   file: Text,
@@ -18,7 +19,22 @@ pub data Row {
 pub type RoutedBy = location | origin | default
 
 pub fn Row.of_call(file: Str, call: Call, decision: Decision) -> Row {
-  claim result.file == file and result.point == decision.point
+  claim result.file == file and result.call_id == call.id and result.point == decision.point
+  claim match decision.basis {
+    :by_location(_, _) => result.routed_by is :location
+    :by_origin(_) => result.routed_by is :origin
+    :by_default(_) => result.routed_by is :default
+  }
+
+  // If the reference names no part or several, that's the first thing that the reason says.
+  claim if call.reference is :content_id(id) {
+    match routing.falls_back_for(decision.basis) {
+      some(:names_no_part) => result.reason.starts_with("reference <{id}> names no body part")
+      some(:names_several_parts(count)) =>
+        result.reason.starts_with("reference <{id}> names {count} body parts")
+      else => true
+    }
+  }
 
   (routed_by, cause) = match decision.basis {
     :by_location(location, choice) => (RoutedBy.location, explain_choice(location, choice))
@@ -58,12 +74,23 @@ pub fn summary(rows: [Row]) -> Text {
 pub fn Row.line(self) -> Text {
   claim not result.bytes.has('\n') and not result.bytes.has('\r')
   claim result.bytes.count(byte => byte == '\t') == 4
+  claim result.bytes.parts('\t') == [
+    cell(@file).bytes,
+    cell(@call_id else "-").bytes,
+    cell(@point).bytes,
+    @routed_by.name.bytes,
+    cell(@reason).bytes,
+  ]
 
   call_id = @call_id else "-"
-  "{cell(@file)}\t{cell(call_id)}\t{cell(@point)}\t{cell(@routed_by.name)}\t{cell(@reason)}"
+  "{cell(@file)}\t{cell(call_id)}\t{cell(@point)}\t{@routed_by.name}\t{cell(@reason)}"
 }
 
-fn cell(text: Str) -> Text { printf.replace_control_chars(text) }
+fn cell(text: Str) -> Text {
+  claim if tables.is_printable(text) { result == text }
+
+  printf.replace_control_chars(text)
+}
 
 fn explain_choice(location: Location, choice: Choice) -> Text {
   place = location.describe()

@@ -23,7 +23,7 @@ spec fn count_named(call: Call, id: Text) -> Int { call.parts.count(part => part
 
 spec fn all_parts_were_found(call: Call) -> Bool { call.condition is :whole | :cut_short }
 
-spec fn falls_back_for(basis: Basis) -> Fallback? {
+pub spec fn falls_back_for(basis: Basis) -> Fallback? {
   match basis {
     :by_location(_, _) => none
     :by_origin(fallback) | :by_default(fallback) => fallback
