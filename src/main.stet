@@ -16,6 +16,24 @@ data Options {
 Options is cli.Cli { routing_table as "TABLE", batch as "BATCH" }
 
 fn main() -> u8 {
+  // It routes the batch that was named, by the table that was named.
+  claim before batches.route(used, batch) {
+    any cli.read<Options>(_, _, _, _, _) returned given {
+      batch == given.batch.path() and any io.read(path, _) returned contents {
+        path == given.routing_table.path()
+          and tables.parse(contents) returns parsed
+          and identical(used, parsed)
+      }
+    }
+  }
+
+  // Apart from --help, a run that exits with 0 or 1 has printed each row once, and nothing else.
+  claim if result <= 1 {
+    cli.read<Options> failed _ or any batches.route(_, _) returned routed {
+      io.printed() == routed.flat_map(row => "{row.line()}\n".bytes)
+    }
+  }
+
   options = cli.read<Options>("route-calls") catch e { return cli.report(e) }
   source = io.read(options.routing_table.path()) catch e { return complain(2, "{e}") }
   routes = tables.parse(source) catch e { return complain(2, "{options.routing_table}: {e}") }
