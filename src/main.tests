@@ -1,5 +1,5 @@
 // These tests run the real main on a simulated machine.
-import server/scenarios { CommandResult, run_command, write_file }
+import server/scenarios { CommandResult, main_host, run_command, write_file }
 import ./messages { invite, record, session }
 
 const example: [u8] = embed "../example/table.json"
@@ -22,6 +22,26 @@ test "each file below the folder gets a line, in order of name" with scenarios {
         + "b\t{alder_columns}\nc�d\t{alder_columns}\n",
       stderr: "3 calls: 2 by location, 0 by origin, 1 by default\n",
     }
+  })
+}
+
+test "no file is left out for its name, its folder or being a copy" with scenarios {
+  names = [".call", ".hidden/.deeper/c", ".hidden/c", "B", "a-b", "a/b/c/d/e.txt", "a0", "b", "b~"]
+  with_tool(() => {
+    for name in names.reversed() { write_file("more/{name}", alder()) }
+    expect run_command("table.json more") == CommandResult {
+      stdout: names.map(name => "{name}\t{alder_columns}\n").join(""),
+      stderr: "9 calls: 9 by location, 0 by origin, 0 by default\n",
+    }
+  })
+}
+
+test "a folder that can't be listed isn't passed over" with scenarios {
+  with_tool(() => {
+    // On the fake disk, this makes the listing of calls/a fail, and not just the read.
+    main_host().edit_disk(disk => { disk.denied = ["calls/a/empty"] })
+    expect run_command("table.json calls")
+      == CommandResult { exit_code: 2, stderr: "route-calls: \"calls/a\": access is denied\n" }
   })
 }
 
