@@ -128,3 +128,18 @@ test "each origin of each answering point is kept, and compared exactly" {
   expect route_call(routes, "town: Cedar", each("TRUNK-{name}", "trunk-{name}2", "trunk-"))
     == "Z default"
 }
+
+test "each hole of each polygon in the table counts" {
+  holes: List<Hole> = [
+    Hole { is_east: false, is_north: false },
+    Hole { is_east: true, is_north: false },
+    Hole { is_east: true, is_north: true },
+  ]
+  holed = Area { squares: [Square { column: 0, holes }, Square { column: 3, holes }], entries: [] }
+  empty = Area { squares: [], entries: [] }
+  routes = table_of([holed, empty, empty])
+  west = each(0, 12)
+  (east, north) = each((2, 2), (6, 2), (6, 6))
+  expect route_call(routes, "latitude: {north}\r\nlongitude: {west + east}") == "Z default"
+  expect route_call(routes, "latitude: {north}\r\nlongitude: {west + east + 1}") == "b location"
+}

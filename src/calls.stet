@@ -154,9 +154,12 @@ fn first_reference(uris: [List<u8>]) -> Reference {
   :unusable
 }
 
+// The parser counts the message itself as a part.
+const limits = mime.Limits { max_parts: 10_000 + 1 }
+
 fn read_body(message: Message) -> (List<BodyPart>, Condition) {
   entity = mime_entity(message)
-  (root, problems) = mime.parse(entity, mime.Limits {})
+  (root, problems) = mime.parse(entity, limits)
   var parts = List<BodyPart>()
   collect_parts(root, entity.size, edit parts)
   (parts, condition_of(message, problems))

@@ -29,6 +29,7 @@ test "a message reads the same in each way of writing it" {
     ("Content-Type: multi", "c: multi"),
     ("Geolocation: ", "GEOLOCATION:\r\n "),
     ("<cid:loc@caller>", "<CID:loc%40caller>;inserted-by=phone"),
+    ("<cid:loc@caller>", "< cid:loc@caller >"),
     ("ID: <loc@caller>", "id: loc@caller"),
     ("ID: <loc@caller>", "ID: <loc@caller> (from the phone)"),
     ("--outer--\r\n", "--outer--"),
@@ -88,6 +89,29 @@ test "a body that may hide parts is marked" {
   var nested = record("a", alder)
   for depth in 0..200 { nested = multipart("level{depth}x", [nested]) }
   expect parse(invite([nested])).condition == :malformed(:too_deep)
+}
+
+test "a piece of a message, or a header that is too long, may hide parts" {
+  piece = "Content-Type: message/partial; id=a; number=1\r\n\r\nx"
+  expect parse(usual().replace(session, piece)).condition == :malformed(:partial_message)
+
+  padded = "Subject: {"x".repeat(1 << 20)}\r\n{record("loc@caller", alder)}"
+  expect parse(invite([padded])).condition == :malformed(:header_too_long)
+}
+
+test "a cut doesn't excuse other damage" {
+  message = invite(["oops\r\n{record("a", alder)}", session])
+  expect parse(message.trim_suffix("--outer--\r\n")).condition == :malformed(:stray_line)
+}
+
+test "a message that is just within the limits is read in full" {
+  var nested = record("a", alder)
+  for depth in 0..99 { nested = multipart("level{depth}x", [nested]) }
+  var many: List<Text> = List.filled(9_999, "\r\n")
+  many.push(record("a", alder))
+  padded = "Subject: {"x".repeat((1 << 20) - 100)}\r\n{record("a", alder)}"
+  call = parse(each(invite([nested]), invite(many), invite([padded])))
+  expect call.condition == :whole and call.parts[call.parts.size - 1].ids == ["a"]
 }
 
 test "a record that can't be read says why" {

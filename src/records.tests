@@ -6,6 +6,11 @@ test "a record gives a position or an address" {
   expect parse("latitude:\nlongitude:\ntown: Alder") == :address(Address("Alder"))
 }
 
+test "a line that is skipped doesn't end the record" {
+  expect parse("town: Alder\n{each("", "floor: 2", "number:")}\nstreet: Mill Road")
+    == :address(Address("Alder", "Mill Road"))
+}
+
 test "a position comes before an address" {
   expect parse("town: Alder\nlatitude: 1\nlongitude: 2") is :position(_)
 }
@@ -14,7 +19,7 @@ test "a flawed record gives no location" {
   expect parse(each("", "street: Mill Road", "town: ")) fails Flaw.empty
   expect parse("town Alder") fails Flaw.bad_line
   expect parse("town: Alder\nTown: Birch") fails Flaw.repeated_field
-  expect parse("latitude: 1\ntown: Alder") fails Flaw.bad_position
+  expect parse("{each("latitude", "longitude")}: 1\ntown: Alder") fails Flaw.bad_position
   expect parse(
     "longitude: 1\nlatitude: {each("91", "nan", "inf", "1,5", "45 N", "1e999")}"
   ) fails Flaw.bad_position

@@ -1,4 +1,6 @@
 import extra/mime
+import ./areas { Candidate, Fit }
+import ./geometry { Position }
 import ./messages { invite, record, session }
 import ./tables
 
@@ -38,6 +40,17 @@ test "a shared boundary is told from an overlap" {
     == "latitude 45.2, longitude -122 is in an overlap with west, and the first name wins"
   expect row(located("town: Alder"), example.replace("Birch", "Alder")).reason
     == "Alder is in an overlap with west, and the first name wins"
+}
+
+test "a boundary is only called shared if the position is on every area's boundary" {
+  location: Location = :position(Position { latitude: 0, longitude: 0 })
+  (a, b, c) = each(
+    (Fit.inside, Fit.on_boundary, Fit.on_boundary),
+    (Fit.on_boundary, Fit.inside, Fit.on_boundary),
+  )
+  tied: List<Candidate> = [Candidate { name: "b", fit: b }, Candidate { name: "c", fit: c }]
+  expect explain_choice(location, Choice { winner: Candidate { name: "a", fit: a }, tied })
+    == "latitude 0, longitude 0 is in an overlap with b, c, and the first name wins"
 }
 
 test "a fallback's reason gives the cause and the origin" {

@@ -32,6 +32,10 @@ test "an ambiguous or misspelled table is refused, with the place" {
   expect mistake(`"name": "b", "origins": ["u", "t"]`) == "origins[1]"
   expect mistake(`"name": "b", "polygon": []`) == "polygon"
   expect parse(`{"default": "a", "answering_points": []}`) fails json.Error { path: "default", .. }
+  expect parse(example.replace(`"default"`, `"origins": [], "default"`)) fails json.Error {
+    path: "origins",
+    ..,
+  }
 }
 
 test "a bad polygon is refused" {
@@ -45,6 +49,8 @@ test "a bad polygon is refused" {
 test "a bad address entry is refused" {
   start = `"name": "b", "addresses": `
   expect mistake(start + `[{"street": "s"}]`) == "addresses[0].town"
+  expect mistake(start + `[{"town": "t", "stret": "s"}]`) == "addresses[0].stret"
+  expect mistake(start + `[{"town": "t", "street": "s", "numbers": [1]}]`) == "addresses[0].numbers"
   expect mistake(start + `[{"town": "t", "street": " "}]`) == "addresses[0].street"
   expect mistake(start + `[{"town": "t", "numbers": [1, 2]}]`) == "addresses[0].street"
   expect mistake(start + `[{"town": "t", "street": "s", "numbers": [2, 1]}]`)
