@@ -88,6 +88,23 @@ pub fn decide(routes: RoutingTable, call: Call) -> Decision {
 }
 
 fn resolve_reference(call: Call) -> Location {
+  claim if succeeds {
+    call.reference is :content_id(id)
+      and count_named(call, id) == 1
+      and all_parts_were_found(call)
+      and any part in call.parts { part.ids.has(id) and part.content == :location(result) }
+  }
+
+  claim if call.reference is :content_id(id)
+      and count_named(call, id) == 1
+      and all_parts_were_found(call) {
+    every part in call.parts {
+      if part.ids.has(id) and part.content is :location(location) {
+        succeeds and result == location
+      }
+    }
+  }
+
   id = match call.reference {
     :missing => fail Fallback.no_reference
     :unusable => fail Fallback.unusable_reference
