@@ -23,20 +23,25 @@
    checked first, and never falls between the two.
 5. No call is routed on half a location record.
 6. Nothing that a caller sends can add a line or a column to the report.
+7. A file's line carries that call's decision, and names an answering point that is in the table.
 
 ## Other rules that a user would notice
 - Content identifiers and origins are compared exactly, including case. A reference's percent
   escapes are decoded first. A Content-ID may lack either or both of its angle brackets, and its
   comments and spaces are ignored. One that's cut short counts as far as it was captured.
+- In a Content-ID or an origin, a byte that isn't UTF-8 may be read as U+FFFD.
+- A URI inside a quoted parameter of `Geolocation` isn't a reference.
 - Every part counts toward "exactly one", whatever its type, including those of nested multiparts.
   The parts of an attached message don't, and a body that isn't multipart has no parts.
-- A part is whole only if a boundary line follows it. Content-Length is ignored.
+- A part is whole only if a boundary line follows it. Content-Length is ignored. That line may lack
+  its line ending, so a record mustn't have a line that begins with the boundary, as MIME requires.
 - A message is malformed, and routes by origin, if a header has a line that isn't a field, a
   multipart's boundary never appears, parts follow the closing boundary, or a part is
   message/partial. So is one with over 10,000 parts, 100 levels of nesting or 1 MiB in one header.
 - A file with a second INVITE line gets one decision, by origin, and the run exits with 1.
 - A file that doesn't begin with an INVITE line is still routed, and the reason says so.
-- Hidden files in the batch count as calls. Links and pipes in it aren't read, and go to the default.
+- Hidden files in the batch count as calls, and so do those in hidden folders. Links and pipes in it
+  aren't read, and go to the default. A folder in it that can't be listed stops the run.
 - If `Origin`, `Call-ID` or `Content-Type` is repeated, the first counts, even if it's blank. In the
   call's own header, `i` and `c` are short names for the last two.
 - A field of the call's header is left out if the capture ends inside one of its lines.

@@ -69,25 +69,50 @@ others. [NOTES.md](NOTES.md) has the open questions and the finer rules.
 
 ## What's proved, and what's tested
 
-Proved:
+Proved, about a call as it was read:
 
 - Among the body parts that were found, a location is used only if the reference names exactly one,
-  and it's that part's location. If it names none or several, the call goes to its origin's
-  answering point, or else the default, and the decision records that cause.
+  the message wasn't seen to be malformed, and it's that part's location. If it names none or
+  several, the call goes to its origin's answering point, or else the default, and the reason begins
+  by saying so. Finding the parts and their identifiers is only tested.
 - A usable location that some area contains is routed to such an area, and a tie goes to the first
-  name.
+  name. No call is routed by its location to an area that doesn't contain it.
 - The order of the answering points in the table, once it's read, never changes where a call goes.
-- An edge gives the same answer from either end, so neighbors may draw it in opposite directions.
-- In a run that finishes, each file that was listed gets exactly one line, in order, even if it
-  can't be read. Nothing in a call can add a line or a column.
+
+Proved, about the areas as they were read:
+
+- A position is on a polygon's boundary just when it's on an edge of the outline, or is inside the
+  outline and on an edge of a hole. It's inside just when it's inside the outline and outside every
+  hole. Telling the inside of one ring from its outside is only tested.
+- A position on an outline always goes to some area, and an edge gives the same answer from either
+  end, so neighbors may draw it in opposite directions.
+- A town, a street or a range of numbers covers just its own addresses, and adding one loses no
+  other. Ignoring case and reading a house number are only tested.
+- In a table that is accepted, no two answering points have one name, and the default and every
+  origin lead to one of them.
+
+Proved, about the report of a run that exits with 0 or 1:
+
+- Each file that was listed gets exactly one line, in order, and nothing else is printed on standard
+  output. Nothing in a call can add a line or a column. That the listing is complete is only tested.
+- A file's line carries the decision for the bytes that were read from that file, under the table
+  that the command named. If the file can't be read, its line gives the default.
+- The third column is exactly the name of an answering point in that table, and the fourth says how
+  the call was routed.
+
+The program's own indexes and arithmetic are also proved not to fail. That leaves out its libraries,
+and running out of memory.
 
 Only tested:
 
-- Reading the table, the headers, the body parts and the records, and noticing that a part was cut
-  short or may be hidden. The tests cut a message at every byte, and damage one at random to check
-  that it doesn't stop the run.
-- Whether a polygon contains a position, which is compared with an independent model, and whether
-  an entry covers an address.
-- Listing the batch, the wording of reasons, and the exit codes.
+- Reading the headers, the body parts and the records, and noticing that a part was cut short or may
+  be hidden. Generated messages, with nested parts and many spellings of Content-ID, are cut at
+  every byte, to check that each captured identifier is found and that no half record is used.
+  Another message is damaged at random, to check that it doesn't stop the run.
+- That the table is read as it was written, and that the narrowest address entry wins. Decisions are
+  compared with a plain model on generated tables.
+- Whether a position is inside one ring, which is compared with an independent model.
+- Listing the batch, including hidden files and folders, the rest of each reason, the totals and the
+  exit codes.
 
 By hand, 300,000 calls against 400 areas of 2,000 corners each took about 8 seconds.
