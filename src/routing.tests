@@ -66,3 +66,10 @@ test "a second part counts when the capture ends with its identifier" {
   expect route(first + "Content-ID:\r\n<loc@caller>") == by_origin(:parts_may_be_hidden)
   expect route(first + each("Content-I", "X_y.z", "Content-ID:\r\n ")).point == "west"
 }
+
+test "half a record isn't used because an outer multipart goes on after it" {
+  inner = multipart("inner", [record("loc@caller", in_west)])
+  half = inner.trim_suffix(".8\r\n\r\n--inner--\r\n")
+  expect route(invite([inner, session])).point == "west"
+  expect route(invite([half, session])) == by_origin(:flawed_part(:cut_short))
+}
