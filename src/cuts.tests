@@ -111,8 +111,9 @@ fn Sample.is_whole_at(self, mark: Landmark, size: Int) -> Bool {
   end <= size and @text[end..size] != "-"
 }
 
+fn whole_record() -> Content { :location(:address(Address("Alder", "Mill Road", "120"))) }
+
 fn check_each_cut(sample: Sample) {
-  whole_record: Content = :location(:address(Address("Alder", "Mill Road", "120")))
   for size in 0..=sample.text.size {
     call = calls.parse(sample.text[..size])
     expect (size, call.condition) == (size, sample.condition_at(size))
@@ -124,7 +125,7 @@ fn check_each_cut(sample: Sample) {
       for index, mark in captured {
         is_usable = mark.part.kind is :record and sample.is_whole_at(mark, size)
         content = found[index].content
-        expect (size, content == whole_record) == (size, is_usable)
+        expect (size, content == whole_record()) == (size, is_usable)
         expect is_usable or content is :flawed(_)
       }
     }
@@ -139,4 +140,21 @@ test "a second part's identifier is found as soon as it's captured" {
 
 test "a cut loses no captured identifier, and leaves no half record" (parts: Parts, has_cr: Bool) {
   check_each_cut(Sample.of(parts, if has_cr { "\r\n" } else { "\n" }))
+}
+
+// The cut needn't be at the end of the file: a gateway may put what it got in a body of its own.
+test "a body that was cut and then wrapped gives no half record" (parts: Parts, has_cr: Bool) {
+  sample = Sample.of(parts, if has_cr { "\r\n" } else { "\n" })
+  (request_line, _) = sample.text.cut('\n')
+  before = "{request_line}\nContent-Type: multipart/mixed; boundary=w\r\n\r\n--w\r\n"
+  for size in request_line.size + 1..=sample.text.size {
+    call = calls.parse(concat([before, sample.text[request_line.size + 1..size], "\n--w--\n"]))
+    whole =
+      sample.landmarks.filter(mark => mark.part.kind is :record and sample.is_whole_at(mark, size))
+    locations = call.parts.map(part => part.content).filter(content => content is :location(_))
+    expect (size, locations) == (size, whole.map(_ => whole_record()))
+
+    // The reason has to warn of any part that was lost with the cut.
+    expect call.condition != :whole or call.parts.all(part => part.content != :flawed(:cut_short))
+  }
 }
