@@ -33,8 +33,8 @@
 - A URI inside a quoted parameter of `Geolocation` isn't a reference.
 - Every part counts toward "exactly one", whatever its type, including those of nested multiparts.
   The parts of an attached message don't, and a body that isn't multipart has no parts.
-- A part is whole only if a boundary line follows it. Content-Length is ignored. That line may lack
-  its line ending, so a record mustn't have a line that begins with the boundary, as MIME requires.
+- A part is whole only if a boundary line of its own multipart follows it. That line may lack its
+  line ending. Content-Length is ignored.
 - A message is malformed, and routes by origin, if a header has a line that isn't a field, a
   multipart's boundary never appears, parts follow the closing boundary, or a part is
   message/partial. So is one with over 10,000 parts, 100 levels of nesting or 1 MiB in one header.

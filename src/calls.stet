@@ -161,8 +161,8 @@ fn read_body(message: Message) -> (List<BodyPart>, Condition) {
   entity = mime_entity(message)
   (root, problems) = mime.parse(entity, limits)
   var parts = List<BodyPart>()
-  collect_parts(root, entity.size, edit parts)
-  (parts, condition_of(message, problems))
+  collect_parts(root, edit parts)
+  (parts, condition_of(message, parts, problems))
 }
 
 // Returns the message in the form that the MIME parser should see.
@@ -185,7 +185,11 @@ fn without_cut_field_name(body: [u8]) -> [u8] {
 // What SIP allows in a field's name (RFC 3261).
 const name_bytes = ascii_set_where(c => c.is_letter() or c.is_digit() or "-.!%*_+`'~".has(c))
 
-fn condition_of(message: Message, problems: [mime.RecoverableError]) -> Condition {
+fn condition_of(
+  message: Message,
+  parts: [BodyPart],
+  problems: [mime.RecoverableError],
+) -> Condition {
   if message.after_first_line.split('\n').any(line => is_invite_line(line)) {
     return :several_messages
   }
@@ -197,15 +201,17 @@ fn condition_of(message: Message, problems: [mime.RecoverableError]) -> Conditio
     return :malformed(problem)
   }
 
-  if problems.is_empty() { :whole } else { :cut_short }
+  // The parser doesn't report a nested multipart that lacks its closing boundary.
+  has_cut_part = parts.any(part => part.content == :flawed(:cut_short))
+  if problems.is_empty() and not has_cut_part { :whole } else { :cut_short }
 }
 
 // Nested multiparts are searched too. An attached message isn't, since its parts are its own.
-fn collect_parts(parent: mime.Part, message_size: Size, edit found: List<BodyPart>) {
+fn collect_parts(parent: mime.Part, edit found: List<BodyPart>) {
   if not parent.is_multipart { return }
   for part in parent.parts {
-    found.push(BodyPart { ids: content_ids(part), content: read_content(part, message_size) })
-    collect_parts(part, message_size, edit found)
+    found.push(BodyPart { ids: content_ids(part), content: read_content(part, parent) })
+    collect_parts(part, edit found)
   }
 }
 
@@ -232,9 +238,9 @@ fn without_open_comment(value: [u8]) -> [u8] {
   if opened.first() is some(at) { value.first_items(at) } else { value }
 }
 
-fn read_content(part: mime.Part, message_size: Size) -> Content {
-  // With no boundary after it, a longitude of -12 may be the start of -122.5.
-  if part.end == message_size { return :flawed(:cut_short) }
+fn read_content(part: mime.Part, parent: mime.Part) -> Content {
+  // With no boundary of its own multipart after it, a longitude of -12 may be the start of -122.5.
+  if part.end == parent.end { return :flawed(:cut_short) }
   if part.headers.content_type() != records.content_type { return :flawed(:not_a_record) }
 
   text = part.text_strict() catch _ { return :flawed(:undecodable) }
