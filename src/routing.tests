@@ -73,3 +73,11 @@ test "half a record isn't used because an outer multipart goes on after it" {
   expect route(invite([inner, session])).point == "west"
   expect route(invite([half, session])) == by_origin(:flawed_part(:cut_short))
 }
+
+test "a lost blank line can't hide a part behind a boundary that has a colon" {
+  twice = invite([record("loc@caller", "town: Birch"), record("loc@caller", in_west)])
+    .replace("--outer", "--a:b")
+    .replace("=outer\r\n", "=\"a:b\"\r\n")
+  expect route(twice) == by_origin(:names_several_parts(2))
+  expect route(twice.replace("\"\r\n\r\n", "\"\r\n")) == by_origin(:parts_may_be_hidden)
+}
