@@ -81,3 +81,24 @@ test "a lost blank line can't hide a part behind a boundary that has a colon" {
   expect route(twice) == by_origin(:names_several_parts(2))
   expect route(twice.replace("\"\r\n\r\n", "\"\r\n")) == by_origin(:parts_may_be_hidden)
 }
+
+test "losing a blank line never makes two parts pass for one, whatever the boundary" {
+  // These are the marks that MIME allows in a boundary (RFC 2046).
+  mark = each("'()+_,-./:=? ".char_list())
+  boundary = each("{mark}b", "a{mark}b")
+  records: List<Text> = [record("loc@caller", "town: Birch"), record("loc@caller", in_west)]
+  body = multipart(boundary, records).replace("boundary={boundary}", "boundary=\"{boundary}\"")
+  message = each(invite([body]), invite([]).replace(multipart("outer", []), body))
+  expect route(message) == by_origin(:names_several_parts(2))
+
+  lines = message.lines()
+  for index, line in lines {
+    if not line.is_empty() { continue }
+    damaged = (lines[..index] + lines[index + 1..]).join("\r\n")
+    if calls.parse(damaged).condition is :malformed(_) {
+      expect route(damaged).basis is :by_origin(_)
+    } else {
+      expect route(damaged) == by_origin(:names_several_parts(2))
+    }
+  }
+}
