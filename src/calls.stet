@@ -85,6 +85,7 @@ fn split_message(capture: [u8]) -> Message {
 }
 
 fn starts_field(line: [u8]) -> Bool {
+  if line.starts_with("--") { return false }  // It's a boundary, which may have a colon in it.
   (padded_name, some(_)) = line.cut(':') else return false
   name = padded_name.trim_end()
   not name.is_empty() and name.all(byte => byte is '!'..='~')
