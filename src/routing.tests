@@ -102,3 +102,9 @@ test "losing a blank line never makes two parts pass for one, whatever the bound
     }
   }
 }
+
+test "a byte that isn't UTF-8 doesn't pass for another identifier" {
+  message = invite([record("loc@caller", in_west)]).replace("cid:loc", "cid:%EF%BF%BD")
+  call = calls.parse(message.bytes.replace("<loc", ['<', 0xff]))
+  expect decide(tables.parse(example), call) == by_origin(:names_no_part)
+}
