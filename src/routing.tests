@@ -108,3 +108,44 @@ test "a byte that isn't UTF-8 doesn't pass for another identifier" {
   call = calls.parse(message.bytes.replace("<loc", ['<', 0xff]))
   expect decide(tables.parse(example), call) == by_origin(:names_no_part)
 }
+
+// Different bytes, some of which a decoder would turn into the same character.
+table Oddity  | escaped: Str {
+  plain       | "e"
+  utf8        | "%C3%A9"
+  latin1      | "%E9"
+  invalid     | "%FF"
+  replacement | "%EF%BF%BD"
+  file_escape | "%F4%8F%BB%BF"
+  no_break    | "%C2%A0"
+}
+
+fn Oddity.bytes(self) -> List<u8> {
+  @escaped.bytes.percent_decode() else panic("it's well formed")
+}
+
+const charsets: List<Text> = ["", "; charset=utf-8", "; charset=iso-8859-1"]
+
+test "a reference names a part just when they have the same bytes" {
+  (reference, id) = (each(Oddity.all), each(Oddity.all))
+  message = invite([record("ID", in_west)])
+    .replace("-record", "-record{each(charsets)}").bytes
+    .replace("loc@caller", each(copy reference.escaped.bytes, reference.bytes()))
+    .replace("<ID>", concat(["<", id.bytes(), "> (", each(Oddity.plain, :invalid).bytes(), ")"]))
+  decision = decide(tables.parse(example), calls.parse(message))
+  if reference == id {
+    expect decision.point == "west"
+  } else {
+    expect decision == by_origin(:names_no_part)
+  }
+}
+
+test "an origin is the table's just when they have the same bytes" {
+  (listed, origin) = (each(Oddity.plain, :utf8, :replacement), each(Oddity.all))
+  message = invite([session])
+    .replace("=outer", "=outer{each(charsets)}").bytes
+    .replace("trunk-12", origin.bytes())
+  routes = tables.parse(example.replace("trunk-12", listed.bytes()))
+  expect decide(routes, calls.parse(message)).point
+    == if listed == origin { "east" } else { "regional" }
+}
