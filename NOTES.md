@@ -26,10 +26,9 @@
 7. A file's line carries that call's decision, and names an answering point that is in the table.
 
 ## Other rules that a user would notice
-- Content identifiers and origins are compared exactly, including case. A reference's percent
+- Content identifiers and origins are compared byte for byte, so case counts. A reference's percent
   escapes are decoded first. A Content-ID may lack either or both of its angle brackets, and its
   comments and spaces are ignored. One that's cut short counts as far as it was captured.
-- In a Content-ID or an origin, a byte that isn't UTF-8 may be read as U+FFFD.
 - A URI inside a quoted parameter of `Geolocation` isn't a reference.
 - Every part counts toward "exactly one", whatever its type, including those of nested multiparts.
   The parts of an attached message don't, and a body that isn't multipart has no parts.
@@ -55,4 +54,5 @@
 - Towns and streets ignore case, but "Rd" isn't "Road". The house number 12B counts as 12.
 - Names sort by their bytes, so capitals come before lower case.
 - A table with an unknown field, a repeated name or a repeated origin is refused. Overlaps aren't.
-- In the report, a missing Call-ID is `-`, and a control character is U+FFFD.
+- In the report, a missing Call-ID is `-`, and a control character or a byte that isn't UTF-8 is
+  U+FFFD.

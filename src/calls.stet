@@ -1,4 +1,5 @@
 // Reads a captured call setup message. Any bytes give a Call, which holds whatever could be read.
+import system
 import extra/mime
 import ./records { Flaw, Location }
 
@@ -27,13 +28,14 @@ pub data Call {
 pub fn parse(capture: [u8]) -> Call {
   message = split_message(capture)
   headers = mime.Headers.parse(message.header)
-  uris = headers.get_all("geolocation").flat_map(value => bracketed_uris(value))
+  geolocations = values_of(headers, "geolocation")
+  uris = geolocations.flat_map(value => bracketed_uris(value))
   (parts, condition) = read_body(message)
   Call {
     is_invite: is_invite_line(message.first_line),
     id: header_text(headers, "call-id"),
     origin: header_text(headers, "origin"),
-    reference: if headers.get("geolocation") is none { :missing } else { first_reference(uris) },
+    reference: if geolocations.is_empty() { :missing } else { first_reference(uris) },
     has_several_references: uris.size > 1,
     parts,
     condition,
@@ -107,9 +109,19 @@ fn is_invite_line(line: [u8]) -> Bool {
   line.trim_end().ends_with(" SIP/2.0") and line.contains("INVITE ")
 }
 
+// The bytes as they were sent. `Headers.get_all` would convert some by the body's charset.
+fn values_of(headers: mime.Headers, name: Str) -> List<List<u8>> {
+  headers.fields()
+    .filter(field => field.name.equals_no_case_ascii(name))
+    .map(field => field.unfolded_value())
+}
+
+// Different bytes give different text, even if they aren't UTF-8.
+fn exact_text(bytes: [u8]) -> Text { system.decode_file_name(bytes) }
+
 fn header_text(headers: mime.Headers, name: Str) -> Text? {
-  value = try headers.get(name)
-  if value.is_empty() { none } else { value.utf8_lossy() }
+  [value, ..] = values_of(headers, name) else return none
+  if value.is_empty() { none } else { exact_text(value) }
 }
 
 // Brackets inside a parameter's quoted value don't count.
@@ -146,10 +158,9 @@ fn first_reference(uris: [List<u8>]) -> Reference {
   for uri in uris {
     (scheme, some(escaped)) = uri.cut(':') else continue
     if not scheme.equals_no_case_ascii("cid") { continue }
-    decoded = escaped.percent_decode() else break
-    id = decoded.utf8() else break
+    id = escaped.percent_decode() else break
     if id.is_empty() { break }
-    return :content_id(id)
+    return :content_id(exact_text(id))
   }
 
   :unusable
@@ -217,7 +228,7 @@ fn collect_parts(parent: mime.Part, edit found: List<BodyPart>) {
 }
 
 fn content_ids(part: mime.Part) -> List<Text> {
-  part.headers.get_all("content-id").flat_map(value => read_ids(value))
+  values_of(part.headers, "content-id").flat_map(value => read_ids(exact_text(value)))
 }
 
 // Some senders leave out the angle brackets, and a cut may lose the closing one, so they're put

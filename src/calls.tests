@@ -47,7 +47,7 @@ test "the first cid: reference is the one that counts" {
   expect call.reference == :content_id("a") and call.has_several_references
 
   unusable =
-    each("", "<https://example.org/a>", "<cid:a", "<cid:>", "<cid:%ff>", "<cid:%>, <cid:b>")
+    each("", "<https://example.org/a>", "<cid:a", "<cid:>", "<cid:%fg>", "<cid:%>, <cid:b>")
   expect with_reference(unusable).reference == :unusable
   expect parse(usual().replace("Geolocation:", "Subject:")).reference == :missing
 }
