@@ -149,3 +149,9 @@ test "an origin is the table's just when they have the same bytes" {
   expect decide(routes, calls.parse(message)).point
     == if listed == origin { "east" } else { "regional" }
 }
+
+test "an escaped parenthesis in a comment doesn't hide a second part" {
+  second = record("x", "town: Birch").replace("<x>", `(a \( b) loc@caller`)
+  expect route(invite([record("loc@caller", in_west), second]))
+    == by_origin(:names_several_parts(2))
+}
