@@ -9,6 +9,8 @@ table Spelling | before: Str                      | after: Str {
   commented    | "Content-ID : (a:b) <"           | "> (c)"
   bare         | "Content-ID: "                   | ""
   bare_noted   | "Content-ID: (a) "               | " (<c> (d))"
+  open_escaped | `Content-ID: (a \( \\) `         | ` (\()`
+  shut_escaped | `Content-ID: (a \)) `            | ` (\) \\)`
   unopened     | "Content-ID: "                   | ">"
   unclosed     | "Content-ID: <"                  | ""
   listed       | "Content-ID: <x> <"              | ">"
