@@ -241,10 +241,11 @@ fn read_ids(value: [u8]) -> List<Text> {
 
 // A comment that was cut short would swallow the closing bracket. Comments may nest.
 fn without_open_comment(value: [u8]) -> [u8] {
-  var opened = List<Size>()
+  var opened = List<Size>(), is_escaped = false
   for at, byte in value {
-    if byte == '(' { opened.push(at) }
-    if byte == ')' { _ = opened.pop() }
+    if byte == '(' and not is_escaped { opened.push(at) }
+    if byte == ')' and not is_escaped { _ = opened.pop() }
+    is_escaped = byte == '\\' and not is_escaped and not opened.is_empty()
   }
 
   if opened.first() is some(at) { value.first_items(at) } else { value }
