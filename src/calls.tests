@@ -171,3 +171,40 @@ test "a quoted parameter isn't a reference" {
   expect with_reference("<cid:loc@caller>;note={quoted}") == usual_call()
   expect with_reference("<tel>;note={quoted}, <cid:a>").reference == :content_id("a")
 }
+
+type Word = invite | request_uri | version | other
+
+table word_text(word: Word) -> Str {
+  :invite      => "INVITE"
+  :request_uri => "urn:service:sos"
+  :version     => "SIP/2.0"
+  :other       => "test"
+}
+
+test "free text changes nothing, unless it ends with a whole request line" {
+  words = [each(Word.all), each(Word.all), each(Word.all), each(Word.all)]
+  text = words.map(word => word_text(word)).join(" ")
+  call = parse(
+    each(
+      usual().replace("Origin:", "Subject: {text}\r\nOrigin:"),
+      usual().replace("v=0", "v=0\r\ns={text}"),
+    )
+  )
+  if words is [_, :invite, :request_uri, :version] {
+    expect call == Call { ..usual_call(), condition: :several_messages }
+  } else {
+    expect call == usual_call()
+  }
+}
+
+test "a second message is noticed wherever the first was cut after its request line" {
+  request_line = each("INVITE urn:service:sos SIP/2.0", "INVITE  sip:911@example.org\tsip/2.0 ")
+  second = usual().replace("INVITE urn:service:sos SIP/2.0", request_line)
+  for size in "INVITE urn:service:sos SIP/2.0\r\n".size..=usual().size {
+    expect (size, parse(usual()[..size] + second).condition) == (size, :several_messages)
+  }
+
+  // One that begins a line counts even if its URI is wrong.
+  expect parse(usual() + usual().replace("urn:service:sos", each("911", "a b", ""))).condition
+    == :several_messages
+}
