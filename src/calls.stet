@@ -104,10 +104,18 @@ fn with_long_name(line: [u8]) -> List<u8> {
   }
 }
 
-// It may have other text in front, such as the end of a message that was cut short.
+// It may have other text in front, such as the end of a message that was cut short. Then it needs a
+// URI, so that free text such as a Subject isn't taken for one.
 fn is_invite_line(line: [u8]) -> Bool {
-  line.trim_end().ends_with(" SIP/2.0") and line.contains("INVITE ")
+  if not line.trim_end().last_items(sip_version.size).equals_no_case_ascii(sip_version) {
+    return false
+  }
+
+  line.starts_with("INVITE ")
+    or (line.words().list() is [.., method, uri, _] and method.ends_with("INVITE") and uri.has(':'))
 }
+
+const sip_version = "SIP/2.0"
 
 // The bytes as they were sent. `Headers.get_all` would convert some by the body's charset.
 fn values_of(headers: mime.Headers, name: Str) -> List<List<u8>> {
