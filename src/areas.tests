@@ -1,4 +1,5 @@
 import ./addresses { Address, Block }
+import ./geometry { Ring }
 
 fn at(east: Int, north: Int) -> Position { Position { latitude: north, longitude: east } }
 
@@ -51,4 +52,19 @@ test "the narrowest entry wins an address, whatever its name" {
   expect names(points, :address(Address("Alder", "Mill Road", "10"))) == "b"
   expect names(points, :address(Address("Alder", "High Street", "9"))) == "a"
   expect names(points, :address(Address("Birch", "Mill Road", "9"))) == "nobody"
+}
+
+test "an edge that runs through a hole takes no calls there" {
+  enclave: Ring = [at(8, 4), at(12, 4), at(12, 6), at(8, 6)]
+  port = AnsweringPoint { name: "port", polygons: [Polygon(enclave)], addresses: AddressSet() }
+
+  // The port straddles the border of two areas, and is cut out of both.
+  var west = square("west", 0, 0), east = square("east", 10, 0)
+  west.polygons = [Polygon(west.polygons[0].outline, [enclave])]
+  east.polygons = [Polygon(east.polygons[0].outline, [enclave])]
+  expect names([west, east, port], :position(at(10, 5))) == "port"
+
+  // The edge of another hole runs through it.
+  east.polygons = [Polygon(east.polygons[0].outline, [[at(11, 1), at(15, 1), at(11, 9)], enclave])]
+  expect names([east, port], :position(at(11, 5))) == "port"
 }
