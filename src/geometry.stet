@@ -146,8 +146,15 @@ pub fn Polygon.new(take outline: Ring, take holes: List<Ring> = []) -> Polygon {
   Polygon { outline, holes, bounds }
 }
 
+pub spec fn Polygon.is_cut_out(self, position: Position) -> Bool {
+  any hole in @holes { place_in_ring(hole, position) is :inside }
+}
+
 // The edge of a hole is part of the boundary.
 pub fn Polygon.place(self, position: Position) -> Placement {
+  // What a hole cuts out isn't in the area, whatever edges run through it.
+  claim if @is_cut_out(position) { result is :outside }
+
   // Every hole counts, and the box never changes the answer.
   claim (result is :inside)
     == (place_in_ring(@outline, position) is :inside
