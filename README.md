@@ -81,11 +81,12 @@ Proved, about a call as it was read:
 
 Proved, about the areas as they were read:
 
-- A position is on a polygon's boundary just when it's on an edge of the outline, or is inside the
-  outline and on an edge of a hole. It's inside just when it's inside the outline and outside every
-  hole. Telling the inside of one ring from its outside is only tested.
-- A position on an outline always goes to some area, and an edge gives the same answer from either
-  end, so neighbors may draw it in opposite directions.
+- A position inside a hole is outside that polygon. Any other is on its boundary just when it's on
+  an edge of the outline, or is inside the outline and on an edge of a hole. It's inside just when
+  it's inside the outline and outside every hole. Telling the inside of one ring from its outside is
+  only tested.
+- A position on an outline goes to some area, unless it's inside one of that polygon's holes. An
+  edge gives the same answer from either end, so neighbors may draw it in opposite directions.
 - A town, a street or a range of numbers covers just its own addresses, and adding one loses no
   other. Ignoring case and reading a house number are only tested.
 - In a table that is accepted, no two answering points have one name, and the default and every

@@ -98,11 +98,13 @@ pub proof fn order_does_not_matter(a: [AnsweringPoint], b: [AnsweringPoint], loc
   claim choose(a, location)?.winner.name == choose(b, location)?.winner.name
 }
 
-// A position on an area's outline always has a taker, so it can't fall between two neighbors. It
-// goes to that area, or to one whose name sorts earlier.
+// A position on an area's outline has a taker, unless a hole cuts it out, so it can't fall between
+// two neighbors. It goes to that area, or to one whose name sorts earlier.
 pub proof fn a_boundary_is_never_left_out(points: [AnsweringPoint], position: Position) {
   claim every point in points {
-    if any polygon in point.polygons { geometry.is_on_ring(polygon.outline, position) } {
+    if any polygon in point.polygons {
+      geometry.is_on_ring(polygon.outline, position) and not polygon.is_cut_out(position)
+    } {
       choose(points, :position(position)) is some(choice) and choice.winner.name <= point.name
     }
   }

@@ -159,21 +159,23 @@ pub fn Polygon.place(self, position: Position) -> Placement {
   claim (result is :inside)
     == (place_in_ring(@outline, position) is :inside
       and every hole in @holes { place_in_ring(hole, position) is :outside })
-  claim (result is :on_boundary)
-    == (is_on_ring(@outline, position)
-      or (place_in_ring(@outline, position) is :inside
-        and any hole in @holes { is_on_ring(hole, position) }))
+  claim if not @is_cut_out(position) {
+    (result is :on_boundary)
+      == (is_on_ring(@outline, position)
+        or (place_in_ring(@outline, position) is :inside
+          and any hole in @holes { is_on_ring(hole, position) }))
+  }
 
   if not @bounds.has(position) { return :outside }
   in_outline = place_in_ring(@outline, position)
-  if in_outline is not :inside { return in_outline }
+  if in_outline is :outside { return :outside }
 
   in_holes = @holes.map(hole => place_in_ring(hole, position))
-  if in_holes.has(:on_boundary) {
-    :on_boundary
-  } else if in_holes.has(:inside) {
+  if in_holes.has(:inside) {
     :outside
+  } else if in_holes.has(:on_boundary) {
+    :on_boundary
   } else {
-    :inside
+    in_outline
   }
 }
