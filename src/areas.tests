@@ -68,3 +68,13 @@ test "an edge that runs through a hole takes no calls there" {
   east.polygons = [Polygon(east.polygons[0].outline, [[at(11, 1), at(15, 1), at(11, 9)], enclave])]
   expect names([east, port], :position(at(11, 5))) == "port"
 }
+
+test "a boundary on the 180th meridian goes one way, however it's written" {
+  points = [square("a", 1_799_999_990, 0), square("b", -1_800_000_000, 5)]
+  meridian = each(1_800_000_000, -1_800_000_000)
+  expect names(points, :position(at(meridian, 7))) == "a b"
+  expect names(points, :position(at(meridian, 2))) == "a"
+  expect names(points, :position(at(meridian, 12))) == "b"
+  expect names(points, :position(at(meridian, 16))) == "nobody"
+  expect names(points, :position(at(-1_799_999_999, 7))) == "b"
+}
