@@ -109,3 +109,11 @@ pub proof fn a_boundary_is_never_left_out(points: [AnsweringPoint], position: Po
     }
   }
 }
+
+// Longitudes 180 and -180 are the same place.
+pub proof fn the_180th_meridian_is_one_line(points: [AnsweringPoint], latitude: geometry.Latitude) {
+  spec east = Location.position(Position { latitude, longitude: 1_800_000_000 })
+  spec west = Location.position(Position { latitude, longitude: -1_800_000_000 })
+
+  claim choose(points, east)?.winner.name == choose(points, west)?.winner.name
+}
