@@ -16,7 +16,7 @@ pub table Fit  | rank: Int {
 
 pub fn AnsweringPoint.fit(self, location: Location) -> Fit? {
   match location {
-    :position(position) => @fit_position(position)
+    :position(position) => @fit_position(position) else @fit_position(try position.other_spelling())
     :address(address) => match try @addresses.find(address) {
       :house_number => :house_number
       :street => :street

@@ -19,6 +19,12 @@ pub fn Position.from_degrees(latitude: F64, longitude: F64) -> Position? {
 
 fn to_units(degrees: F64) -> Int? { (degrees * 1e7).round().to_int() }
 
+// A position on the 180th meridian can also be written with the opposite longitude.
+pub fn Position.other_spelling(self) -> Position? {
+  if @longitude.abs() != 1_800_000_000 { return none }
+  Position { latitude: @latitude, longitude: -@longitude }
+}
+
 pub fn Position.describe(self) -> Text {
   latitude = Degrees.units(@latitude).text().without_trailing_zeros()
   longitude = Degrees.units(@longitude).text().without_trailing_zeros()
