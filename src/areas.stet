@@ -14,7 +14,19 @@ pub table Fit  | rank: Int {
   town         | 2
 }
 
+spec fn polygon_has(polygon: Polygon, position: Position) -> Bool {
+  opposite = Position { ..position, longitude: -position.longitude }
+  polygon.place(position) is not :outside
+    or (position.longitude.abs() == 1_800_000_000 and polygon.place(opposite) is not :outside)
+}
+
 pub fn AnsweringPoint.fit(self, location: Location) -> Fit? {
+  // An area contains just what its polygons and its address entries do.
+  claim (result is not none) == match location {
+    :position(position) => any polygon in @polygons { polygon_has(polygon, position) }
+    :address(address) => @addresses.find(address) is not none
+  }
+
   match location {
     :position(position) => @fit_position(position) else @fit_position(try position.other_spelling())
     :address(address) => match try @addresses.find(address) {

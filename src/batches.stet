@@ -87,9 +87,11 @@ fn route_capture(routes: RoutingTable, file: Str, capture: [u8]) -> Row {
   Row.of_call(file, call, routing.decide(routes, call))
 }
 
-// The third and fourth columns, as someone who splits the line at its tabs would read them.
+// The last three columns, as someone who splits the line at its tabs would read them.
 pub proof fn a_line_carries_its_decision(routes: RoutingTable, file: Str, capture: [u8]) {
-  spec decision = routing.decide(routes, calls.parse(capture))
+  spec call = calls.parse(capture)
+  spec decision = routing.decide(routes, call)
+  spec reason = Row.of_call(file, call, decision).reason
   spec columns = route_capture(routes, file, capture).line().bytes.parts('\t')
 
   claim tables.has_point(routes.points, decision.point)
@@ -99,6 +101,8 @@ pub proof fn a_line_carries_its_decision(routes: RoutingTable, file: Str, captur
     :by_origin(_) => columns[3] == "origin".bytes
     :by_default(_) => columns[3] == "default".bytes
   }
+
+  claim if tables.is_printable(reason) { columns[4] == reason.bytes }
 }
 
 pub proof fn an_unreadable_file_shows_the_default(
