@@ -5,6 +5,9 @@
    identifier could have been in the bytes that were lost. We use it if it names exactly one of the
    captured parts and that part arrived whole, and the reason says that the body was cut short. If
    the body is malformed, so that captured parts may have been missed, the call routes by origin.
+   A cut before a multipart's first boundary counts as malformed. A Content-ID that's cut counts as
+   far as it was captured, so `<loc@a` from `<loc@ab>` is a second part for `cid:loc@a`, and `<loc@`
+   isn't. The alternative is to route every cut call by its origin.
 2. **Which answering point gets a shared boundary?** The spec only says that it's always the same
    one. We take the name that sorts first, so renaming an answering point can move these calls.
 3. **What if the headers hold several references?** The first `cid:` reference decides. The others
@@ -13,6 +16,25 @@
    header. A call with no origin that the table lists goes to the table's default answering point.
 5. **What are the formats?** The spec gives none for the batch, the location record or the
    boundaries, so the ones in README.md are ours.
+6. **Is one file always one call?** We assume so. A retransmission in a second file gets a second
+   line. A file with an INVITE request line after its first line gets one decision, by origin, and
+   the run exits with 1. That includes a sound call that quotes a whole request line, as a
+   message/sipfrag part may. The alternative is to split files, and to merge lines by Call-ID.
+7. **Should a table with doubtful polygons be refused?** These are accepted without a warning:
+   - Neighbors that list different corners along a slanted boundary. Rounding may leave a sliver,
+     about a centimeter wide, whose calls go by origin.
+   - A polygon drawn across the 180th meridian. It covers the other way round the world.
+   - A hole outside its outline, as when a second outline is nested too deep. It's ignored.
+   - A hole that shares an edge with another hole or the outline. That edge stays in the area.
+8. **Is a line that only begins with the boundary a boundary?** MIME forbids one in a part. We take
+   `--part x` for text, so a second part behind it is missed. A capture that's cut just after its
+   `--part` looks like a whole part. The alternative is to call the first malformed, and the second
+   cut short, along with every capture that ends in a real boundary with no line ending.
+9. **How loosely should addresses match?** A house number is its leading digits, so 12B is 12, but
+   1,200 is 1. "Mill Rd", or "Mill  Road" with two spaces, isn't "Mill Road", so the town's entry
+   takes it. The alternative is to tidy these, or to route them by origin.
+10. **Should a folder that can't be listed stop the run?** It does, with no report, since its calls
+    can't be counted. The alternative is to route the rest, and exit with 1.
 
 ## Rules that must always hold
 1. Every call in the batch gets exactly one decision, however damaged it is.
@@ -28,8 +50,8 @@
 ## Other rules that a user would notice
 - Content identifiers and origins are compared byte for byte, so case counts. A reference's percent
   escapes are decoded first. A Content-ID may lack either or both of its angle brackets, and its
-  comments and spaces are ignored. One that's cut short counts as far as it was captured.
-- A URI inside a quoted parameter of `Geolocation` isn't a reference.
+  comments and spaces are ignored.
+- A URI in `Geolocation` is a reference only in angle brackets, and not inside a quoted parameter.
 - Every part counts toward "exactly one", whatever its type, including those of nested multiparts.
   The parts of an attached message don't, and a body that isn't multipart has no parts.
 - A part is whole only if a boundary line of its own multipart follows it. That line may lack its
@@ -37,10 +59,10 @@
 - A message is malformed, and routes by origin, if a header has a line that isn't a field, a
   multipart's boundary never appears, parts follow the closing boundary, or a part is
   message/partial. So is one with over 10,000 parts, 100 levels of nesting or 1 MiB in one header.
-- A file with a second INVITE line gets one decision, by origin, and the run exits with 1.
+- A line of the call's header that begins with `--` isn't a field.
 - A file that doesn't begin with an INVITE line is still routed, and the reason says so.
 - Hidden files in the batch count as calls, and so do those in hidden folders. Links and pipes in it
-  aren't read, and go to the default. A folder in it that can't be listed stops the run.
+  aren't read, and go to the default.
 - If `Origin`, `Call-ID` or `Content-Type` is repeated, the first counts, even if it's blank. In the
   call's own header, `i` and `c` are short names for the last two.
 - A field of the call's header is left out if the capture ends inside one of its lines.
@@ -50,8 +72,8 @@
   the position is invalid or in no area.
 - Coordinates are rounded to seven decimal places, which is about a centimeter. Edges are straight
   in longitude and latitude, so an area that crosses the 180th meridian has to be split there.
-- Neighbors should list the same corners along a slanted boundary, or rounding may leave a sliver.
-- Towns and streets ignore case, but "Rd" isn't "Road". The house number 12B counts as 12.
+  Longitudes 180 and -180 are the same place, but a pole's longitudes aren't.
+- Towns and streets ignore case.
 - Names sort by their bytes, so capitals come before lower case.
 - A table with an unknown field, a repeated name or a repeated origin is refused. Overlaps aren't.
 - In the report, a missing Call-ID is `-`, and a control character or a byte that isn't UTF-8 is

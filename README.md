@@ -24,6 +24,7 @@ To see which calls a boundary change moves, compare the new report with the last
 | 1 | Every file has its line, but one couldn't be read or held several messages. |
 | 2 | Nothing was routed: the arguments or the table are wrong, or the batch can't be opened or listed. |
 | 3 | The report couldn't be written in full. |
+| 141 | The pipe that it was written to was closed, as by `head`. |
 
 ## A call
 
@@ -81,6 +82,8 @@ Proved, about a call as it was read:
 
 Proved, about the areas as they were read:
 
+- An area contains just what its polygons and its address entries do. A position on the 180th
+  meridian goes to the same area whether its longitude is 180 or -180.
 - A position inside a hole is outside that polygon. Any other is on its boundary just when it's on
   an edge of the outline, or is inside the outline and on an edge of a hole. It's inside just when
   it's inside the outline and outside every hole. Telling the inside of one ring from its outside is
@@ -99,7 +102,7 @@ Proved, about the report of a run that exits with 0 or 1:
 - A file's line carries the decision for the bytes that were read from that file, under the table
   that the command named. If the file can't be read, its line gives the default.
 - The third column is exactly the name of an answering point in that table, and the fourth says how
-  the call was routed.
+  the call was routed. The fifth is the reason, unchanged if it has no control characters.
 
 The program's own indexes and arithmetic are also proved not to fail. That leaves out its libraries,
 and running out of memory.
@@ -109,7 +112,9 @@ Only tested:
 - Reading the headers, the body parts and the records, and noticing that a part was cut short or may
   be hidden. Generated messages, with nested parts and many spellings of Content-ID, are cut at
   every byte, to check that each captured identifier is found and that no half record is used.
-  Another message is damaged at random, to check that it doesn't stop the run.
+  The cut bodies are also wrapped in whole ones. Another message is damaged at random, to check that
+  it doesn't stop the run.
+- That identifiers and origins are compared byte for byte, and that a second message is noticed.
 - That the table is read as it was written, and that the narrowest address entry wins. Decisions are
   compared with a plain model on generated tables.
 - Whether a position is inside one ring, which is compared with an independent model.
