@@ -102,7 +102,7 @@ Proved, about the report of a run that exits with 0 or 1:
 - A file's line carries the decision for the bytes that were read from that file, under the table
   that the command named. If the file can't be read, its line gives the default.
 - The third column is exactly the name of an answering point in that table, and the fourth says how
-  the call was routed. The fifth is the reason, unchanged if it has no control characters.
+  the call was routed. The fifth is the reason, unchanged if all of it is printable.
 
 The program's own indexes and arithmetic are also proved not to fail. That leaves out its libraries,
 and running out of memory.
