@@ -1,0 +1,174 @@
+// Puts lines that look like boundaries into messages whose multiparts are known.
+import ./calls
+import ./report { Row }
+import ./routing
+import ./tables
+import ./messages { invite, multipart, record, session }
+
+const example: [u8] = embed "../example/table.json"
+const routes = tables.parse(example)
+
+fn reason(message: [u8]) -> Text {
+  call = calls.parse(message)
+  Row.of_call("f", call, routing.decide(routes, call)).reason
+}
+
+const routed = "Alder is listed by town"
+
+const refused = "reference <loc@caller> may name more than one body part; routed by origin "
+  + "trunk-12; the message is malformed: a line begins with a boundary but isn't one"
+
+fn alder() -> Text { record("loc@caller", "town: Alder") }
+
+// Some begin with others.
+type Boundary = part | part2 | par | inner
+
+type Step = open(Boundary) | open_attached(Boundary) | close | add_part
+type Steps = List<Step> where it.size <= 5
+
+// An offset at which a line can be added, and the multiparts that it would be in.
+data Slot { at: Int, inside: List<Boundary> }
+
+type Sample { newline: Text, text: Text = "", open: List<Boundary> = [], slots: List<Slot> = [] }
+
+// Writes some lines, and leaves a slot after them.
+fn Sample.write(edit self, lines: Str) {
+  @text.add("{lines}\n".replace("\r\n", "\n").replace("\n", @newline))
+  @slots.push(Slot { at: @text.size, inside: @open })
+}
+
+fn Sample.delimiter(self) -> Text { "--{@open[@open.size - 1].name}" }
+
+fn Sample.begin(edit self, before: Str, boundary: Boundary) {
+  @open.push(boundary)
+  @write("{before}Content-Type: multipart/mixed; boundary={boundary.name}\n")
+}
+
+fn Sample.close(edit self) {
+  @write("{@delimiter()}--")
+  _ = @open.pop()
+}
+
+fn Sample.of(outermost: Boundary, steps: [Step], newline: Str) -> Sample {
+  var sample = Sample { newline }
+  sample.begin(invite([]).trim_suffix(multipart("outer", [])), outermost)
+
+  // The record has no slot, since a line in it would spoil it.
+  sample.write("{sample.delimiter()}\n{alder()}{sample.delimiter()}\n{session}")
+  has_attached = steps.any(step => step is :open_attached(_))
+  for step in steps {
+    next = "{sample.delimiter()}\n"
+    match step {
+      // An outer boundary would end an attached message, so it can't be used again inside one.
+      :open(boundary) | :open_attached(boundary) if has_attached and sample.open.has(boundary) => {}
+      :open(boundary) => sample.begin(next, boundary)
+      :open_attached(boundary) => sample.begin("{next}Content-Type: message/rfc822\n\n", boundary)
+      :close => if sample.open.size > 1 { sample.close() }
+      :add_part => sample.write(next + session)
+    }
+  }
+
+  while not sample.open.is_empty() { sample.close() }
+  sample
+}
+
+const endings: List<Text> = ["", "--", " x", "x", "-", "---", "-- x", " --", "\u{c}", "\r "]
+
+test "a line counts just inside a multipart whose boundary it begins with" (
+  outermost: Boundary,
+  steps: Steps,
+  has_cr: Bool,
+) {
+  sample = Sample.of(outermost, steps, if has_cr { "\r\n" } else { "\n" })
+  expect reason(sample.text) == routed
+
+  lines = Boundary.all.flat_map(boundary => endings.map(ending => "--{boundary.name}{ending}"))
+  for slot in sample.slots {
+    delimiters = slot.inside.map(boundary => "--{boundary.name}")
+    for line in lines {
+      // A real boundary would make it another message.
+      if delimiters.any(delimiter => line == delimiter or line == "{delimiter}--") { continue }
+
+      (before, after) = (sample.text[..slot.at], sample.text[slot.at..])
+      is_false = delimiters.any(delimiter => line.starts_with(delimiter))
+      message = "{before}{line}{sample.newline}{after}"
+      expect (message, reason(message)) == (message, if is_false { refused } else { routed })
+    }
+  }
+}
+
+// A call whose second record for the reference is behind `line`.
+fn with_second_record(line: [u8]) -> List<u8> {
+  // In a header, the line may be taken for a field.
+  first = invite([alder(), each(session, "Subject: x\r\n")]).trim_suffix("\r\n--outer--\r\n")
+  concat([first, line, each("\r\n", "\n"), alder(), "--outer--\r\n"])
+}
+
+test "no byte after a boundary makes two parts pass for one" {
+  byte = u8(each(0..256))
+  if byte == '\n' { return }  // It would end the line.
+  line = concat(["--outer", [byte], each("", "x")])
+  expect reason(with_second_record(line)).contains("routed by origin")
+}
+
+test "a boundary may have trailing spaces, but too many don't hide a part" {
+  spaces = each(" ", "\t").repeat(each(1, 997, 998, 999, 1000, 5000))
+  expect reason(with_second_record("--outer{spaces}")).contains("routed by origin")
+
+  padded = invite([session, alder()]).replace("\r\n--outer\r\n", "\r\n--outer{spaces}\r\n")
+  expect (reason(padded) == routed) == (spaces.size <= 998)
+}
+
+test "the boundary is the one that the parts were found by, however it's written" {
+  // Both are percent-encoded here.
+  (parameter, boundary) = each(
+    (`boundary="a b"`, "a b"),
+    (`boundary="ab "`, "ab"),
+    (`boundary="a\"b"`, `a"b`),
+    ("boundary=a%2541*", "a%2541*"),
+    ("boundary=%C3%A9", "%C3%A9"),
+    ("boundary=%E9", "%E9"),
+    ("charset=iso-2022-jp; boundary=a%1B$B", "a%1B$B"),
+    (`boundary="=?utf-8?Q?a?="`, "=?utf-8?Q?a?="),
+    ("boundary*=utf-8''%2561", "a"),
+    ("boundary*0=a; boundary*1=b", "ab"),
+    ("boundary*=utf-8''b; boundary=a", "a"),
+  )
+  decoded =
+    [parameter, boundary].map(text => text.bytes.percent_decode() else panic("it's well formed"))
+  for (line, expected) in [("--@@", routed), ("--@@ x", refused)] {
+    message = invite([alder(), multipart("@@", ["{session}{line}\r\n{session}"])]).bytes
+      .replace("boundary=@@", decoded[0])
+      .replace("@@", decoded[1])
+    expect reason(message) == expected
+  }
+}
+
+test "a boundary that a charset might change can't hide a part" {
+  message = invite([alder(), multipart("é", ["{session}--é x\r\n{alder()}"])]).bytes
+    .replace("boundary=", concat(["charset=iso-8859-1; x=", [0xe9], "; boundary*0="]))
+  expect reason(message) == refused
+}
+
+test "a closing boundary may be repeated, unless it then begins with an outer one" {
+  expect reason(invite([alder()]) + "--outer--\r\n") == routed
+  expect reason(invite([alder(), "{multipart("inner", [session])}--inner--\r\n{alder()}"]))
+    == routed
+  expect reason(invite([alder(), "{multipart("outer2", [session])}--outer2--\r\n{alder()}"]))
+    == refused
+}
+
+test "other damage is reported first, but a cut isn't" {
+  message = invite([alder(), "{session}--outer x\r\n"])
+  damaged = each(
+    message.replace("Content-Type: application/sdp", "oops"),
+    message.replace("Origin:", "oops\r\nOrigin:"),
+    message + "--outer\r\n{session}",
+    message + invite([]),
+  )
+  expect reason(damaged) == reason(damaged.replace("--outer x", "x"))
+
+  (before, _) = message.cut_text(" x\r\n")
+  expect reason(before + each(" x", " x\r")) == "{routed}; the message was cut short"
+  expect reason(before + each(" x\r\n", " x\n", " x\r\nContent-I")) == refused
+}
