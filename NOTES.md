@@ -26,10 +26,8 @@
    - A polygon drawn across the 180th meridian. It covers the other way round the world.
    - A hole outside its outline, as when a second outline is nested too deep. It's ignored.
    - A hole that shares an edge with another hole or the outline. That edge stays in the area.
-8. **Is a line that only begins with the boundary a boundary?** MIME forbids one in a part. We take
-   `--part x` for text, so a second part behind it is missed. A capture that's cut just after its
-   `--part` looks like a whole part. The alternative is to call the first malformed, and the second
-   cut short, along with every capture that ends in a real boundary with no line ending.
+8. **Is a boundary with no line ending a boundary?** A capture that's cut just after its `--part`
+   looks like a whole part. The alternative is to call it cut short.
 9. **How loosely should addresses match?** A house number is its leading digits, so 12B is 12, but
    1,200 is 1. "Mill Rd", or "Mill  Road" with two spaces, isn't "Mill Road", so the town's entry
    takes it. The alternative is to tidy these, or to route them by origin.
@@ -46,6 +44,7 @@
 5. No call is routed on half a location record.
 6. Nothing that a caller sends can add a line or a column to the report.
 7. A file's line carries that call's decision, and names an answering point that is in the table.
+8. A location is never used when a line that begins with the boundary could hide a second part.
 
 ## Other rules that a user would notice
 - Content identifiers and origins are compared byte for byte, so case counts. A reference's percent
@@ -59,6 +58,14 @@
 - A message is malformed, and routes by origin, if a header has a line that isn't a field, a
   multipart's boundary never appears, parts follow the closing boundary, or a part is
   message/partial. So is one with over 10,000 parts, 100 levels of nesting or 1 MiB in one header.
+- A message is malformed, too, if a line anywhere in a multipart begins with `--` and that
+  multipart's boundary, but isn't a boundary line of that or another multipart. Any other way in
+  which it's malformed is reported instead. A last line with no line ending doesn't count.
+  - The multiparts of an attached message count. Another multipart's boundary is only a boundary
+    line inside that multipart, up to its closing line.
+  - A boundary line may end in up to 998 spaces or tabs. A line ends at LF or CR LF, not at CR alone.
+  - A boundary that's only given as `boundary*`, in a field that isn't plain ASCII, can't be
+    checked, so its message is treated the same way.
 - A line of the call's header that begins with `--` isn't a field.
 - A file that doesn't begin with an INVITE line is still routed, and the reason says so.
 - Hidden files in the batch count as calls, and so do those in hidden folders. Links and pipes in it

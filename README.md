@@ -114,6 +114,8 @@ Only tested:
   every byte, to check that each captured identifier is found and that no half record is used.
   The cut bodies are also wrapped in whole ones. Another message is damaged at random, to check that
   it doesn't stop the run.
+- Noticing a line that begins with a boundary but isn't one, such as `--part x`. Such lines are put
+  before, in and after the parts of generated multiparts, whose boundaries begin with each other.
 - That identifiers and origins are compared byte for byte, and that a second message is noticed.
 - That the table is read as it was written, and that the narrowest address entry wins. Decisions are
   compared with a plain model on generated tables.

@@ -1,6 +1,7 @@
 // Reads a captured call setup message. Any bytes give a Call, which holds whatever could be read.
 import system
 import extra/mime
+import ./multiparts
 import ./records { Flaw, Location }
 
 // The first cid: reference in the Geolocation headers. It's `unusable` if those headers have no
@@ -13,7 +14,12 @@ pub type Content = location(Location) | flawed(Flaw)
 pub data BodyPart { ids: List<Text>, content: Content }
 
 // If a body is `cut_short`, all its captured parts were found. If it's worse, some may be hidden.
-pub type Condition = whole | cut_short | malformed(mime.RecoverableError) | several_messages
+pub type Condition =
+  | whole
+  | cut_short
+  | malformed(mime.RecoverableError)
+  | false_boundary  // malformed by a line that begins with a boundary but isn't one
+  | several_messages
 
 pub data Call {
   is_invite: Bool,
@@ -182,7 +188,7 @@ fn read_body(message: Message) -> (List<BodyPart>, Condition) {
   (root, problems) = mime.parse(entity, limits)
   var parts = List<BodyPart>()
   collect_parts(root, edit parts)
-  (parts, condition_of(message, parts, problems))
+  (parts, condition_of(message, parts, problems, multiparts.has_false_boundary(entity, root)))
 }
 
 // Returns the message in the form that the MIME parser should see.
@@ -209,6 +215,7 @@ fn condition_of(
   message: Message,
   parts: [BodyPart],
   problems: [mime.RecoverableError],
+  has_false_boundary: Bool,
 ) -> Condition {
   if message.after_first_line.split('\n').any(line => is_invite_line(line)) {
     return :several_messages
@@ -220,6 +227,8 @@ fn condition_of(
   if problems.first_where(problem => problem is not :missing_final_boundary) is some(problem) {
     return :malformed(problem)
   }
+
+  if has_false_boundary { return :false_boundary }
 
   // The parser doesn't report a nested multipart that lacks its closing boundary.
   has_cut_part = parts.any(part => part.content == :flawed(:cut_short))

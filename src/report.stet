@@ -145,6 +145,8 @@ fn warnings(call: Call) -> List<Text> {
     :whole => {}
     :cut_short => found.push("the message was cut short")
     :malformed(problem) => found.push("the message is malformed: {problem}")
+    :false_boundary =>
+      found.push("the message is malformed: a line begins with a boundary but isn't one")
     :several_messages => found.push("the file holds more messages, which weren't routed")
   }
 
