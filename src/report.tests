@@ -130,3 +130,22 @@ test "a real boundary, a cut one or a mention of one hides nothing" {
   expect row(message).line()
     == "f\tc1\twest\tlocation\tlatitude 45.2, longitude -122.8 is inside its area{warning}"
 }
+
+// Returns the answering point and the reason.
+fn route_address(fields: Str, table_text: Str = example) -> Text {
+  routed = row(located(fields), table_text)
+  "{routed.point}: {routed.reason}"
+}
+
+test "a run of white space in a town or a street counts as one space" {
+  expect route_address("town: Alder\nstreet: Terminal  Way")
+    == "airport: Terminal  Way, Alder is listed by street"
+  expect route_address("town: Alder\nstreet: mill\u{a0} road\nnumber: 120")
+    == "east: 120 mill\u{a0} road, Alder is listed by house number"
+  expect route_address("town: Fern Hill", example.replace("Birch", "Fern  Hill"))
+    == "east: Fern Hill is listed by town"
+
+  street = each("MillRoad", "Mill Rd")
+  expect route_address("town: Alder\nstreet: {street}\nnumber: 120")
+    == "west: 120 {street}, Alder is listed by town"
+}
