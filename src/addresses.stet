@@ -87,6 +87,23 @@ pub fn AddressSet.find(self, address: Address) -> Detail? {
   if @towns.has(address.town) { :town } else { none }
 }
 
+// Only the words of a town and a street count, and not the white space around them.
+pub proof fn spacing_does_not_matter(town: Str, street: Str, other_town: Str, other_street: Str) {
+  require unicode.words(town) == unicode.words(other_town)
+  require unicode.words(street) == unicode.words(other_street)
+
+  // A caller's address finds the same entry.
+  claim every set: AddressSet, number: Text {
+    set.find(Address(town, street, number)) == set.find(Address(other_town, other_street, number))
+  }
+
+  // An entry covers the same addresses.
+  claim every address: Address {
+    address.is_in(town) == address.is_in(other_town)
+      and address.is_on(town, street) == address.is_on(other_town, other_street)
+  }
+}
+
 test "the narrowest entry is found, whatever the case" {
   var set = AddressSet()
   set.add_town("Évry")

@@ -1,3 +1,4 @@
+import json
 import extra/mime
 import ./areas { Candidate, Fit }
 import ./geometry { Position }
@@ -148,4 +149,39 @@ test "a run of white space in a town or a street counts as one space" {
   street = each("MillRoad", "Mill Rd")
   expect route_address("town: Alder\nstreet: {street}\nnumber: 120")
     == "west: 120 {street}, Alder is listed by town"
+}
+
+// Unicode's white space, but for the line feed, which would end a record's line.
+const white_space = " \t\u{b}\u{c}\r\u{85}\u{a0}\u{1680}\u{2000}\u{2001}\u{2002}\u{2003}\u{2004}"
+  + "\u{2005}\u{2006}\u{2007}\u{2008}\u{2009}\u{200a}\u{2028}\u{2029}\u{202f}\u{205f}\u{3000}"
+
+type Gap = List<u8> where 1 <= it.size <= 3
+
+fn spaced(name: Str, gap: Gap) -> Text {
+  kinds = white_space.char_list()
+  name.replace(" ", gap.map(choice => "{kinds[Int(choice) % kinds.size]}").join(""))
+}
+
+test "white space never moves a call, in its record or in the table" (gaps: [Gap; 4]) {
+  town = `"town": ` + json.encode(spaced("Fern Hill", gaps[0]))
+  street = `"street": ` + json.encode(spaced("Old Mill Road", gaps[1]))
+  points = [
+    `{"name": "town", "addresses": [{` + town + "}]}",
+    `{"name": "street", "addresses": [{` + "{town}, {street}}]}",
+    `{"name": "block", "addresses": [{` + "{town}, {street}" + `, "numbers": [1, 9]}]}`,
+  ]
+  table_text = `{"default": "town", "answering_points": [` + points.join(", ") + "]}"
+
+  for (street_name, number, point) in [
+    ("Old Mill Road", 9, "block"),
+    ("Old Mill Road", 10, "street"),
+    ("Old MillRoad", 9, "town"),
+    ("Ol dMill Road", 9, "town"),
+  ] {
+    (given_town, given_street) = (spaced("Fern Hill", gaps[2]), spaced(street_name, gaps[3]))
+    routed =
+      row(located("town: {given_town}\nstreet: {given_street}\nnumber: {number}"), table_text)
+    expect (routed.point, routed.routed_by) == (point, :location)
+    expect routed.reason.starts_with("{number} {given_street}, {given_town} is listed")
+  }
 }
