@@ -29,8 +29,8 @@
 8. **Is a boundary with no line ending a boundary?** A capture that's cut just after its `--part`
    looks like a whole part. The alternative is to call it cut short.
 9. **How loosely should addresses match?** A house number is its leading digits, so 12B is 12, but
-   1,200 is 1. "Mill Rd", or "Mill  Road" with two spaces, isn't "Mill Road", so the town's entry
-   takes it. The alternative is to tidy these, or to route them by origin.
+   1,200 is 1. "Mill Rd" isn't "Mill Road", so the town's entry takes it.
+   The alternative is to tidy these, or to route them by origin.
 10. **Should a folder that can't be listed stop the run?** It does, with no report, since its calls
     can't be counted. The alternative is to route the rest, and exit with 1.
 
@@ -45,6 +45,7 @@
 6. Nothing that a caller sends can add a line or a column to the report.
 7. A file's line carries that call's decision, and names an answering point that is in the table.
 8. A location is never used when a line that begins with the boundary could hide a second part.
+9. How much white space separates the words of a town or street never changes where a call goes.
 
 ## Other rules that a user would notice
 - Content identifiers and origins are compared byte for byte, so case counts. A reference's percent
@@ -80,7 +81,9 @@
 - Coordinates are rounded to seven decimal places, which is about a centimeter. Edges are straight
   in longitude and latitude, so an area that crosses the 180th meridian has to be split there.
   Longitudes 180 and -180 are the same place, but a pole's longitudes aren't.
-- Towns and streets ignore case.
+- Towns and streets ignore case. Any run of Unicode's white space in one, such as tabs and no-break
+  spaces, counts as one space, in records and in the table. The reason shows the address as the
+  caller wrote it.
 - Names sort by their bytes, so capitals come before lower case.
 - A table with an unknown field, a repeated name or a repeated origin is refused. Overlaps aren't.
 - In the report, a missing Call-ID is `-`, and a control character or a byte that isn't UTF-8 is

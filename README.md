@@ -92,6 +92,8 @@ Proved, about the areas as they were read:
   edge gives the same answer from either end, so neighbors may draw it in opposite directions.
 - A town, a street or a range of numbers covers just its own addresses, and adding one loses no
   other. Ignoring case and reading a house number are only tested.
+- Two ways of writing a town or a street that have the same words match the same entries and the
+  same addresses, however they're spaced. Splitting a name into words is only tested.
 - In a table that is accepted, no two answering points have one name, and the default and every
   origin lead to one of them.
 

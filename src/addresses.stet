@@ -3,7 +3,7 @@ import unicode
 
 pub type HouseNumber = Int where it >= 0
 
-// The town and street are kept as keys that ignore case. A missing street is empty.
+// The town and street are kept as keys that ignore case and spacing. A missing street is empty.
 pub type Address { town: Text, street: Text, number: HouseNumber?, pub readonly description: Text }
 
 // `street` and `number` may be empty. A number such as 12B counts as 12.
@@ -11,12 +11,15 @@ pub fn Address.new(town: Str, street: Str = "", number: Str = "") -> Address {
   place = "{number} {street}".trim()
   digits = number.first_bytes(number.bytes.skip(0, decimal_digits))
   Address {
-    town: unicode.name_key(town),
-    street: unicode.name_key(street),
+    town: place_key(town),
+    street: place_key(street),
     number: if digits.to_int() is some(whole) { HouseNumber.of(whole) } else { none },
     description: if place.is_empty() { town } else { "{place}, {town}" },
   }
 }
+
+// Any run of white space counts as one space.
+fn place_key(name: Str) -> Text { unicode.name_key(unicode.words(name).join(" ")) }
 
 const decimal_digits = ascii_set("0123456789")
 
@@ -31,10 +34,10 @@ pub type AddressSet {
   blocks: Map<(Text, Text), List<Block>> = Map(),
 }
 
-spec fn Address.is_in(self, town: Str) -> Bool { @town == unicode.name_key(town) }
+spec fn Address.is_in(self, town: Str) -> Bool { @town == place_key(town) }
 
 spec fn Address.is_on(self, town: Str, street: Str) -> Bool {
-  @is_in(town) and @street == unicode.name_key(street)
+  @is_in(town) and @street == place_key(street)
 }
 
 // Together, the claims from here on say what `find` gives after any entries, in any order. An entry
@@ -51,7 +54,7 @@ pub fn AddressSet.add_town(edit self, town: Str) {
     @find(address) == if address.is_in(town) and had is none { some(Detail.town) } else { had }
   }
 
-  @towns.add(unicode.name_key(town))
+  @towns.add(place_key(town))
 }
 
 pub fn AddressSet.add_street(edit self, town: Str, street: Str) {
@@ -61,7 +64,7 @@ pub fn AddressSet.add_street(edit self, town: Str, street: Str) {
     @find(address) == if is_narrowest { some(Detail.street) } else { had }
   }
 
-  @streets.add((unicode.name_key(town), unicode.name_key(street)))
+  @streets.add((place_key(town), place_key(street)))
 }
 
 pub fn AddressSet.add_block(edit self, town: Str, street: Str, block: Block) {
@@ -72,7 +75,7 @@ pub fn AddressSet.add_block(edit self, town: Str, street: Str, block: Block) {
     @find(address) == if is_covered { some(Detail.house_number) } else { (old self).find(address) }
   }
 
-  @blocks.get_or_insert((unicode.name_key(town), unicode.name_key(street)), []).push(block)
+  @blocks.get_or_insert((place_key(town), place_key(street)), []).push(block)
 }
 
 pub fn AddressSet.find(self, address: Address) -> Detail? {
