@@ -185,3 +185,22 @@ test "white space never moves a call, in its record or in the table" (gaps: [Gap
     expect routed.reason.starts_with("{number} {given_street}, {given_town} is listed")
   }
 }
+
+test "a house number may have a # in front, or a comma after its thousands" {
+  (number, point, detail) = each(
+    ("#120", "east", "house number"),
+    ("1,200", "east", "house number"),
+    ("# 1,200B", "east", "house number"),
+    ("12,14", "airport", "house number"),
+    ("12,1400", "airport", "house number"),
+    ("100,102", "east", "house number"),
+    ("12,140", "west", "town"),
+    ("##120", "west", "town"),
+  )
+  mill_road = `{"town": "Alder", "street": "Mill Road", "numbers": `
+  table_text = example
+    .replace(`{"town": "Birch"}`, mill_road + "[1000, 1999]}")
+    .replace(`"Terminal Way"}`, `"Terminal Way"}, ` + mill_road + "[1, 99]}")
+  expect route_address("town: Alder\nstreet: Mill Road\nnumber: {number}", table_text)
+    == "{point}: {number} Mill Road, Alder is listed by {detail}"
+}
