@@ -134,3 +134,30 @@ test "an address is described as it was written" {
   expect Address("Alder", "Mill Road", "12B").description == "12B Mill Road, Alder"
   expect Address("Alder").description == "Alder"
 }
+
+fn number_in(text: Str) -> HouseNumber? { Address("Alder", "Mill Road", text).number }
+
+type UpToFiveDigits = Int where 0 <= it <= 99_999
+
+test "a house number reads back in each way of writing it" (number: UpToFiveDigits) {
+  for before in ["", "#", "# ", "#\t\u{a0}\u{2003}"] {
+    for digits in ["{number}", number.with_commas()] {
+      for after in ["", "B", " 1/2", "-14", ",", ",14", ",1400", ", 200", ".200"] {
+        expect (before, digits, after, number_in(before + digits + after))
+          == (before, digits, after, some(number))
+      }
+    }
+  }
+}
+
+test "a comma joins just one or two digits to exactly three" {
+  (first, second) = (each(0..=4), each(0..=5))
+  (before, after) = ("1234".first_bytes(first), "05678".first_bytes(second))
+  digits = if first is 1 | 2 and second == 3 { before + after } else { before }
+  expect number_in("{each("", "#")}{before},{after}{each("", "B", ",999")}") == digits.to_int()
+}
+
+test "nothing but one # is skipped" {
+  expect number_in(each("##120", "# #120", "No. 120", "B#120", "-120", "+120", "#+120", "#"))
+    is none
+}
