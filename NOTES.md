@@ -28,9 +28,8 @@
    - A hole that shares an edge with another hole or the outline. That edge stays in the area.
 8. **Is a boundary with no line ending a boundary?** A capture that's cut just after its `--part`
    looks like a whole part. The alternative is to call it cut short.
-9. **How loosely should addresses match?** A house number is its leading digits, so 12B is 12, but
-   1,200 is 1. "Mill Rd" isn't "Mill Road", so the town's entry takes it.
-   The alternative is to tidy these, or to route them by origin.
+9. **How loosely should addresses match?** "Mill Rd" isn't "Mill Road", so the town's entry takes
+   it. The alternative is to tidy these, or to route them by origin.
 10. **Should a folder that can't be listed stop the run?** It does, with no report, since its calls
     can't be counted. The alternative is to route the rest, and exit with 1.
 

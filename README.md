@@ -49,6 +49,12 @@ To see which calls a boundary change moves, compare the new report with the last
 A location record has `latitude` and `longitude` in degrees, or a `town` with an optional `street`
 and `number`.
 
+A house number is its leading digits, so `12B` is 12. One `#` in front is skipped, with any white
+space after it. One or two digits, a comma and exactly three more digits are one number. So `1,200B`
+is 1200, `12,14` and `12,1400` are 12, and `100,102` is 100. The limit is that a comma can also
+separate two houses: `12,140` is always read as 12140, and a number of 100,000 or more has to be
+written without one.
+
 A call is routed by its location if the reference names exactly one part, that part is a whole and
 valid record, and an area contains the location. Otherwise it goes to the answering point that lists
 its `Origin`, or failing that to the table's default.

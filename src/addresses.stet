@@ -6,20 +6,30 @@ pub type HouseNumber = Int where it >= 0
 // The town and street are kept as keys that ignore case and spacing. A missing street is empty.
 pub type Address { town: Text, street: Text, number: HouseNumber?, pub readonly description: Text }
 
-// `street` and `number` may be empty. A number such as 12B counts as 12.
+// `street` and `number` may be empty.
 pub fn Address.new(town: Str, street: Str = "", number: Str = "") -> Address {
   place = "{number} {street}".trim()
-  digits = number.first_bytes(number.bytes.skip(0, decimal_digits))
   Address {
     town: place_key(town),
     street: place_key(street),
-    number: if digits.to_int() is some(whole) { HouseNumber.of(whole) } else { none },
+    number: read_house_number(number),
     description: if place.is_empty() { town } else { "{place}, {town}" },
   }
 }
 
 // Any run of white space counts as one space.
 fn place_key(name: Str) -> Text { unicode.name_key(unicode.words(name).join(" ")) }
+
+// 12B is 12, #120 is 120 and 1,200 is 1200. But 12,14 and 100,102 list houses, so the first counts.
+fn read_house_number(text: Str) -> HouseNumber? {
+  number = if text.strip_prefix("#") is some(rest) { unicode.trim(rest) } else { text }
+  first = leading_digits(number)
+  second = if number.strip_prefix("{first},") is some(rest) { leading_digits(rest) } else { "" }
+  digits = if 1 <= first.size <= 2 and second.size == 3 { first + second } else { first }
+  HouseNumber.of(try digits.to_int())
+}
+
+fn leading_digits(text: Str) -> Str { text.first_bytes(text.bytes.skip(0, decimal_digits)) }
 
 const decimal_digits = ascii_set("0123456789")
 
