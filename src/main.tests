@@ -82,3 +82,45 @@ test "nothing is routed without a good table and a batch" with scenarios {
     expect run_command("table.json").exit_code == 2
   })
 }
+
+const west_outline = "[[-123, 45], [-122, 45], [-122, 46], [-123, 46], [-123, 45]]"
+
+// A table in which west has one polygon, with these rings.
+fn table_with(rings: [Str]) -> Text {
+  `{"default": "east", "answering_points": [{"name": "east", "origins": ["trunk-12"]}, `
+    + `{"name": "west", "polygons": [[`
+    + rings.join(", ")
+    + "]]}]}"
+}
+
+test "a table with a hole outside its outline is refused" with scenarios {
+  second_outline = "[[-125, 45], [-124, 45], [-124, 46], [-125, 46], [-125, 45]]"
+  hole = "[[-122.6, 45.4], [-122.4, 45.4], [-122.4, 45.6], [-122.6, 45.6], [-122.6, 45.4]]"
+  with_tool(() => {
+    write_file("bad", table_with(each([west_outline, second_outline], [hole, west_outline])))
+    expect run_command("bad calls") == CommandResult {
+      exit_code: 2,
+      stderr: "route-calls: bad: \"answering_points[1].polygons[0][1]\": is a hole that lies "
+        + "outside its outline, which is the polygon's first ring\n",
+    }
+  })
+}
+
+test "a hole that only crosses or touches its outline is accepted" with scenarios {
+  crossing = "[[-123.5, 45.4], [-121.9, 45.4], [-121.9, 45.6], [-123.5, 45.6], [-123.5, 45.4]]"
+  touching = "[[-124, 46], [-123, 46], [-123, 47], [-124, 47], [-124, 46]]"
+  with_tool(() => {
+    write_file("good", table_with([west_outline, crossing, touching]))
+    for latitude in ["45.2", "45.5"] {
+      fields = "latitude: {latitude}\r\nlongitude: -122.8"
+      write_file("at/{latitude}", invite([record("loc@caller", fields)]))
+    }
+
+    expect run_command("good at") == CommandResult {
+      stdout: "45.2\tc1\twest\tlocation\tlatitude 45.2, longitude -122.8 is inside its area\n"
+        + "45.5\tc1\teast\torigin\tlatitude 45.5, longitude -122.8 is in no area; "
+        + "routed by origin trunk-12\n",
+      stderr: "2 calls: 1 by location, 1 by origin, 0 by default\n",
+    }
+  })
+}
