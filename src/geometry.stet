@@ -144,8 +144,11 @@ fn Bounds.has(self, position: Position) -> Bool {
 
 pub type Polygon { pub readonly outline: Ring, pub readonly holes: List<Ring>, bounds: Bounds }
   claim every corner in @outline { @bounds.has(corner) }
+  // A ring that has nothing to do with the outline can't pass for a hole, and be ignored.
+  claim every hole in @holes { has_point_within(hole, @outline) }
 
 pub fn Polygon.new(take outline: Ring, take holes: List<Ring> = []) -> Polygon {
+  proved require every hole in holes { has_point_within(hole, outline) }
   claim result.outline == old outline and result.holes == old holes
 
   bounds = Bounds.around(outline)
@@ -184,4 +187,40 @@ pub fn Polygon.place(self, position: Position) -> Placement {
   } else {
     in_outline
   }
+}
+
+data Edge { start: Position, end: Position }
+
+// The point that is `s / n` of the way along one edge, and `t / n` of the way along another.
+spec data Crossing { s: Int, t: Int, n: Int }
+
+spec fn cross_at(a: Edge, b: Edge, crossing: Crossing) -> Bool {
+  Crossing { s, t, n } = crossing
+  n > 0
+    and 0 <= s <= n
+    and 0 <= t <= n
+    and a.start.latitude * (n - s) + a.end.latitude * s
+      == b.start.latitude * (n - t) + b.end.latitude * t
+    and a.start.longitude * (n - s) + a.end.longitude * s
+      == b.start.longitude * (n - t) + b.end.longitude * t
+}
+
+spec fn share_a_point(a: Edge, b: Edge) -> Bool {
+  is_on_edge(a.start, a.end, b.start)
+    or is_on_edge(a.start, a.end, b.end)
+    or is_on_edge(b.start, b.end, a.start)
+    or is_on_edge(b.start, b.end, a.end)
+    or any crossing: Crossing { cross_at(a, b, crossing) }
+}
+
+spec fn edge_to(ring: Ring, index: Int) -> Edge {
+  Edge { start: corner_before(ring, index), end: corner_before(ring, index + 1) }
+}
+
+// Some point along the ring's edges is inside the outline, or on it.
+spec fn has_point_within(ring: Ring, outline: Ring) -> Bool {
+  (any corner in ring { place_in_ring(outline, corner) is not :outside })
+    or any i in 0..ring.size, j in 0..outline.size {
+      share_a_point(edge_to(ring, i), edge_to(outline, j))
+    }
 }
