@@ -24,7 +24,6 @@
    - Neighbors that list different corners along a slanted boundary. Rounding may leave a sliver,
      about a centimeter wide, whose calls go by origin.
    - A polygon drawn across the 180th meridian. It covers the other way round the world.
-   - A hole outside its outline, as when a second outline is nested too deep. It's ignored.
    - A hole that shares an edge with another hole or the outline. That edge stays in the area.
 8. **Is a boundary with no line ending a boundary?** A capture that's cut just after its `--part`
    looks like a whole part. The alternative is to call it cut short.
@@ -45,6 +44,7 @@
 7. A file's line carries that call's decision, and names an answering point that is in the table.
 8. A location is never used when a line that begins with the boundary could hide a second part.
 9. How much white space separates the words of a town or street never changes where a call goes.
+10. In an accepted table, every hole meets its outline or lies inside it.
 
 ## Other rules that a user would notice
 - Content identifiers and origins are compared byte for byte, so case counts. A reference's percent
@@ -85,5 +85,7 @@
   caller wrote it.
 - Names sort by their bytes, so capitals come before lower case.
 - A table with an unknown field, a repeated name or a repeated origin is refused. Overlaps aren't.
+- Whether a hole touches its outline goes by the coordinates as written, so a hole at longitude -180
+  doesn't touch an outline at 180.
 - In the report, a missing Call-ID is `-`, and a control character or a byte that isn't UTF-8 is
   U+FFFD.

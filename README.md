@@ -67,7 +67,8 @@ those has a `name`, and may have:
 - `origins`: the trunks and cell sites whose calls fall back to it.
 - `polygons`: its area, written as the coordinates of a GeoJSON MultiPolygon. Each polygon is an
   outline followed by any holes, and each corner is `[longitude, latitude]`. An area includes its
-  boundary.
+  boundary. The table is refused, with the hole's place, if no point along a hole's edges is inside
+  or on its outline, as when a second outline is nested too deep or a hole is listed first.
 - `addresses`: entries with a `town`, and optionally a `street` and its first and last `numbers`.
   An entry with numbers beats one for the street, which beats one for the town.
 
@@ -102,6 +103,8 @@ Proved, about the areas as they were read:
   same addresses, however they're spaced. Splitting a name into words is only tested.
 - In a table that is accepted, no two answering points have one name, and the default and every
   origin lead to one of them.
+- Every hole in such a table has a corner inside its outline, or an edge that meets the outline.
+  That every such hole is accepted is only tested.
 
 Proved, about the report of a run that exits with 0 or 1:
 
@@ -127,7 +130,8 @@ Only tested:
 - That identifiers and origins are compared byte for byte, and that a second message is noticed.
 - That the table is read as it was written, and that the narrowest address entry wins. Decisions are
   compared with a plain model on generated tables.
-- Whether a position is inside one ring, which is compared with an independent model.
+- Whether a position is inside one ring, and which holes are accepted. Each is compared with an
+  independent model.
 - Listing the batch, including hidden files and folders, the rest of each reason, the totals and the
   exit codes.
 

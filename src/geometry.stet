@@ -224,3 +224,71 @@ spec fn has_point_within(ring: Ring, outline: Ring) -> Bool {
       share_a_point(edge_to(ring, i), edge_to(outline, j))
     }
 }
+
+// A ring that meets no edge of the outline is all on one side of it, so one corner tells which.
+pub fn reaches(ring: Ring, outline: Ring) -> Bool {
+  claim if result { has_point_within(ring, outline) }
+
+  place_in_ring(outline, ring[0]) is not :outside or any_meet(edges_of(ring), edges_of(outline))
+}
+
+fn edges_of(ring: Ring) -> List<Edge> {
+  claim result.size == ring.size and every index, edge in result { edge == edge_to(ring, index) }
+
+  List.filled_by(ring.size, index => {
+    Edge { start: ring[if index > 0 { index - 1 } else { ring.size - 1 }], end: ring[index] }
+  })
+}
+
+// `edges` run end to end. Each half of them is only tried against the others that come near it,
+// since trying every pair would be slow for detailed rings.
+fn any_meet(edges: [Edge], others: [Edge]) -> Bool {
+  claim if result {
+    any edge in edges, other in others { share_a_point(edge, other) }
+  }
+
+  if edges.size <= 1 or others.is_empty() {
+    return edges.any(edge => others.any(other => edge.meets(other)))
+  }
+
+  bounds = Bounds.around([edges[0].start] + edges.map(edge => edge.end))
+  near = others.filter(other => bounds.may_have(other))
+  any_meet(edges[..edges.size / 2], near) or any_meet(edges[edges.size / 2..], near)
+}
+
+fn Bounds.may_have(self, edge: Edge) -> Bool {
+  Edge { start, end } = edge
+  max(start.latitude, end.latitude) >= @south
+    and min(start.latitude, end.latitude) <= @north
+    and max(start.longitude, end.longitude) >= @west
+    and min(start.longitude, end.longitude) <= @east
+}
+
+fn Edge.meets(self, other: Edge) -> Bool {
+  claim if result { share_a_point(self, other) }
+
+  whole = @cross(other)
+  if whole == 0 {
+    // They're parallel, so they only meet if an end of one is on the other.
+    return @has(other.start) or @has(other.end) or other.has(@start) or other.has(@end)
+  }
+
+  // Their lines meet at a fraction of the way along each.
+  gap = Edge { start: @start, end: other.start }
+  (s, t, n) = if whole > 0 {
+    (gap.cross(other), gap.cross(self), whole)
+  } else {
+    (-gap.cross(other), -gap.cross(self), -whole)
+  }
+
+  prove if 0 <= s <= n and 0 <= t <= n { cross_at(self, other, Crossing { s, t, n }) }
+  0 <= s <= n and 0 <= t <= n
+}
+
+fn Edge.has(self, position: Position) -> Bool { contact(@start, @end, position) is :touches }
+
+// The cross product, which is 0 for parallel edges.
+fn Edge.cross(self, other: Edge) -> i128 {
+  i128(@end.longitude - @start.longitude) * (other.end.latitude - other.start.latitude)
+    - i128(@end.latitude - @start.latitude) * (other.end.longitude - other.start.longitude)
+}

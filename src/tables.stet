@@ -89,6 +89,13 @@ fn read_polygon(node: json.Node) -> Polygon {
   var rings = node.list(f: read_ring)
   if rings.is_empty() { fail node.error("needs an outline") }
   outline = rings.remove(0)
+  for index, hole in rings {
+    if not geometry.reaches(hole, outline) {
+      fail node.item(index + 1)
+        .error("is a hole that lies outside its outline, which is the polygon's first ring")
+    }
+  }
+
   Polygon(outline, rings)
 }
 

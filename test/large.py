@@ -1,6 +1,7 @@
 #!/usr/bin/env python3
 """Routes a large archive against a grid of detailed areas, listed in two different orders."""
 import json
+import math
 import os
 import random
 import subprocess
@@ -62,3 +63,17 @@ for _ in range(2):
 
 assert [line.split("\t")[:4] for line in reports[0].splitlines()] == expected
 assert reports[0] == reports[1]
+
+
+def circle(radius, corners=200_000):
+    angles = (math.tau * corner / corners for corner in range(corners))
+    return [[radius * math.cos(angle), radius * math.sin(angle)] for angle in angles]
+
+
+# This hole runs just outside its outline all the way round. Trying each pair of edges would take
+# minutes.
+with open("table.json", "w") as file:
+    point = {"name": "a", "polygons": [[circle(10), circle(10.001)]]}
+    file.write(json.dumps({"default": "a", "answering_points": [point]}))
+run = subprocess.run([os.environ["PROGRAM"], "table.json", "calls"], capture_output=True, timeout=30)
+assert (run.returncode, run.stdout) == (2, b"") and b"is a hole" in run.stderr
