@@ -1,36 +1,7 @@
 # Notes
 
 ## Open questions about the spec
-1. **May a reference be used when the capture was cut short?** A second part with the same
-   identifier could have been in the bytes that were lost. We use it if it names exactly one of the
-   captured parts and that part arrived whole, and the reason says that the body was cut short. If
-   the body is malformed, so that captured parts may have been missed, the call routes by origin.
-   A cut before a multipart's first boundary counts as malformed. A Content-ID that's cut counts as
-   far as it was captured, so `<loc@a` from `<loc@ab>` is a second part for `cid:loc@a`, and `<loc@`
-   isn't. The alternative is to route every cut call by its origin.
-2. **Which answering point gets a shared boundary?** The spec only says that it's always the same
-   one. We take the name that sorts first, so renaming an answering point can move these calls.
-3. **What if the headers hold several references?** The first `cid:` reference decides. The others
-   aren't tried, even if the first can't be used, and the reason says that there were several.
-4. **What is a call's origin, and what if it's unknown?** It's the trunk or cell site in the `Origin`
-   header. A call with no origin that the table lists goes to the table's default answering point.
-5. **What are the formats?** The spec gives none for the batch, the location record or the
-   boundaries, so the ones in README.md are ours.
-6. **Is one file always one call?** We assume so. A retransmission in a second file gets a second
-   line. A file with an INVITE request line after its first line gets one decision, by origin, and
-   the run exits with 1. That includes a sound call that quotes a whole request line, as a
-   message/sipfrag part may. The alternative is to split files, and to merge lines by Call-ID.
-7. **Should a table with doubtful polygons be refused?** These are accepted without a warning:
-   - Neighbors that list different corners along a slanted boundary. Rounding may leave a sliver,
-     about a centimeter wide, whose calls go by origin.
-   - A polygon drawn across the 180th meridian. It covers the other way round the world.
-   - A hole that shares an edge with another hole or the outline. That edge stays in the area.
-8. **Is a boundary with no line ending a boundary?** A capture that's cut just after its `--part`
-   looks like a whole part. The alternative is to call it cut short.
-9. **How loosely should addresses match?** "Mill Rd" isn't "Mill Road", so the town's entry takes
-   it. The alternative is to tidy these, or to route them by origin.
-10. **Should a folder that can't be listed stop the run?** It does, with no report, since its calls
-    can't be counted. The alternative is to route the rest, and exit with 1.
+None.
 
 ## Rules that must always hold
 1. Every call in the batch gets exactly one decision, however damaged it is.
@@ -51,10 +22,18 @@
   escapes are decoded first. A Content-ID may lack either or both of its angle brackets, and its
   comments and spaces are ignored.
 - A URI in `Geolocation` is a reference only in angle brackets, and not inside a quoted parameter.
+- The first `cid:` reference decides. The others aren't tried, even if the first can't be used, and
+  the reason says that there were several.
+- A call's origin is the trunk or cell site in its `Origin` header. If it has none that the table
+  lists, it falls back to the default.
 - Every part counts toward "exactly one", whatever its type, including those of nested multiparts.
   The parts of an attached message don't, and a body that isn't multipart has no parts.
 - A part is whole only if a boundary line of its own multipart follows it. That line may lack its
-  line ending. Content-Length is ignored.
+  line ending, so a capture that ends in `--part` ends in a boundary. Content-Length is ignored.
+- In a capture that was cut short, a whole record is used if the reference names no other captured
+  part, and the reason says that it was cut. A cut before a multipart's first boundary is malformed.
+- A Content-ID that's cut counts as far as it was captured, so `<loc@a` from `<loc@ab>` is a second
+  part for `cid:loc@a`, and `<loc@` isn't.
 - A message is malformed, and routes by origin, if a header has a line that isn't a field, a
   multipart's boundary never appears, parts follow the closing boundary, or a part is
   message/partial. So is one with over 10,000 parts, 100 levels of nesting or 1 MiB in one header.
@@ -63,11 +42,16 @@
   which it's malformed is reported instead. A last line with no line ending doesn't count.
   - The multiparts of an attached message count. Another multipart's boundary is only a boundary
     line inside that multipart, up to its closing line.
-  - A boundary line may end in up to 998 spaces or tabs. A line ends at LF or CR LF, not at CR alone.
+  - A boundary line may end in up to 998 spaces or tabs, or 999 if its line ending has no CR.
+  - A line ends at LF or CR LF, and not at a CR alone.
   - A boundary that's only given as `boundary*`, in a field that isn't plain ASCII, can't be
     checked, so its message is treated the same way.
 - A line of the call's header that begins with `--` isn't a field.
 - A file that doesn't begin with an INVITE line is still routed, and the reason says so.
+- One file is one call, so a retransmission in a second file gets a second line. A file with an
+  INVITE request line after its first line, even a quoted one, holds a second message. It gets one
+  decision, by origin, and the run exits with 1.
+- A folder that can't be listed stops the run, with no report, since its calls can't be counted.
 - Hidden files in the batch count as calls, and so do those in hidden folders. Links and pipes in it
   aren't read, and go to the default.
 - If `Origin`, `Call-ID` or `Content-Type` is repeated, the first counts, even if it's blank. In the
@@ -82,9 +66,11 @@
   Longitudes 180 and -180 are the same place, but a pole's longitudes aren't.
 - Towns and streets ignore case. Any run of Unicode's white space in one, such as tabs and no-break
   spaces, counts as one space, in records and in the table. The reason shows the address as the
-  caller wrote it.
-- Names sort by their bytes, so capitals come before lower case.
-- A table with an unknown field, a repeated name or a repeated origin is refused. Overlaps aren't.
+  caller wrote it. `MillRoad` and `Mill Rd` aren't `Mill Road`, so the town's entry takes them.
+- A tie goes to the name that sorts first, so renaming an answering point can move these calls.
+  Names sort by their bytes, so capitals come before lower case.
+- A table with an unknown field, a repeated name or a repeated origin is refused. Overlaps aren't,
+  and nor are slivers, polygons drawn across the 180th meridian or holes that share an edge.
 - Whether a hole touches its outline goes by the coordinates as written, so a hole at longitude -180
   doesn't touch an outline at 180.
 - In the report, a missing Call-ID is `-`, and a control character or a byte that isn't UTF-8 is

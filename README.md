@@ -57,7 +57,11 @@ written without one.
 
 A call is routed by its location if the reference names exactly one part, that part is a whole and
 valid record, and an area contains the location. Otherwise it goes to the answering point that lists
-its `Origin`, or failing that to the table's default.
+its `Origin`, or failing that to the table's default. So does a malformed message, such as one with
+a line like `--part x`, which begins with the boundary but isn't one, and could hide a second part.
+
+A quoted request line can't be told from the start of a second message. So a sound call that quotes
+a whole INVITE line, as a message/sipfrag part may, is routed by its origin, and the run exits with 1.
 
 ## The table
 
@@ -73,7 +77,18 @@ those has a `name`, and may have:
   An entry with numbers beats one for the street, which beats one for the town.
 
 On a shared boundary or in an overlap, the name that sorts first wins, and the reason names the
-others. [NOTES.md](NOTES.md) has the open questions and the finer rules.
+others.
+
+These doubtful polygons are accepted without a warning, so check for them yourself:
+
+- Neighbors that list different corners along a slanted boundary. Rounding may leave a sliver, about
+  a centimeter wide, whose calls go by origin.
+- A polygon drawn across the 180th meridian. It covers the other way round the world, so split it.
+- A hole that shares an edge with another hole or the outline. That edge stays in the area.
+- A hole that only touches or crosses its outline. So a second outline that's nested too deep is
+  still taken for a hole if it borders the first, and its calls go by origin.
+
+[NOTES.md](NOTES.md) has the finer rules.
 
 ## What's proved, and what's tested
 
@@ -104,7 +119,7 @@ Proved, about the areas as they were read:
 - In a table that is accepted, no two answering points have one name, and the default and every
   origin lead to one of them.
 - Every hole in such a table has a corner inside its outline, or an edge that meets the outline.
-  That every such hole is accepted is only tested.
+  That every such hole is accepted is only tested, as is telling the inside from the outside.
 
 Proved, about the report of a run that exits with 0 or 1:
 
