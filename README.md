@@ -61,7 +61,8 @@ its `Origin`, or failing that to the table's default. So does a malformed messag
 a line like `--part x`, which begins with the boundary but isn't one, and could hide a second part.
 
 A quoted request line can't be told from the start of a second message. So a sound call that quotes
-a whole INVITE line, as a message/sipfrag part may, is routed by its origin, and the run exits with 1.
+a whole INVITE line, as a message/sipfrag part may, is routed by its origin, and the run exits
+with 1.
 
 ## The table
 
