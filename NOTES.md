@@ -4,18 +4,23 @@
 None.
 
 ## Rules that must always hold
-1. Every call in the batch gets exactly one decision, however damaged it is.
+1. Every call in the batch gets exactly one decision from each table, however damaged it is.
 2. A location is used only if the reference names exactly one body part. If it names none, or more
    than one, the call routes by its origin and the reason says so.
 3. A call with a usable location goes to an answering point whose area contains it, if there is one.
 4. A position on a shared boundary always goes to the same answering point, whichever area is
    checked first, and never falls between the two.
 5. No call is routed on half a location record.
-6. Nothing that a caller sends can add a line or a column to the report.
+6. Nothing that a caller sends can add a line or a column to the report, or to a comparison.
 7. A file's line carries that call's decision, and names an answering point that is in the table.
 8. A location is never used when a line that begins with the boundary could hide a second part.
 9. How much white space separates the words of a town or street never changes where a call goes.
 10. In an accepted table, every hole meets its outline or lies inside it.
+11. A comparison lists exactly the changed calls, once each, with the decisions that each table's
+    own report gives for the same bytes.
+12. In a comparison's totals, each answering point's before minus lost plus gained is its after.
+    Before and after each add up to the batch.
+13. `formerly` never changes where a call goes.
 
 ## Other rules that a user would notice
 - Content identifiers and origins are compared byte for byte, so case counts. A reference's percent
@@ -75,3 +80,12 @@ None.
   doesn't touch an outline at 180.
 - In the report, a missing Call-ID is `-`, and a control character or a byte that isn't UTF-8 is
   U+FFFD.
+- A `formerly` is compared byte for byte, and one that's null is left out. If two answering points
+  have the same one, the refusal gives the later one's place.
+- A `formerly` that names nothing in the old table is ignored without a warning.
+- A call that was already in an overlap isn't `overlap`, even if it's now with other areas.
+- A file that can't be read is compared as going to each table's default, so it's `moved` if those
+  are different answering points.
+- A comparison's count on standard error is worded like the report's, as in `1 call` and
+  `20,000 calls`. It's the same with `--totals`, and so is the exit code.
+- The old table is read first, so if both are refused, the message names only that one.
