@@ -69,6 +69,8 @@ with 1.
 See [example/table.json](example/table.json). `default` names one of the `answering_points`. Each of
 those has a `name`, and may have:
 
+- `formerly`: one earlier name, which never changes where a call goes. The table is refused if
+  that's a name in it, or another answering point's `formerly`.
 - `origins`: the trunks and cell sites whose calls fall back to it.
 - `polygons`: its area, written as the coordinates of a GeoJSON MultiPolygon. Each polygon is an
   outline followed by any holes, and each corner is `[longitude, latitude]`. An area includes its

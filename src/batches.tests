@@ -76,10 +76,12 @@ fn Area.json(self, name: Str) -> Text {
     + "\"polygons\": [{polygons}], \"addresses\": [{entries}]}"
 }
 
-fn table_of(areas: [Area; 3]) -> RoutingTable {
+fn table_json(areas: [Area; 3]) -> Text {
   points = [0, 1, 2].map(index => areas[index].json(names[index])).join(", ")
-  tables.parse("\{\"default\": \"Z\", \"answering_points\": [{points}]}")
+  "\{\"default\": \"Z\", \"answering_points\": [{points}]}"
 }
+
+fn table_of(areas: [Area; 3]) -> RoutingTable { tables.parse(table_json(areas)) }
 
 // Returns the answering point and how the call was routed, as the report gives them.
 fn route_call(routes: RoutingTable, fields: Str, origin: Str = "unknown") -> Text {
@@ -116,6 +118,25 @@ test "an address goes to the first name with the narrowest entry" (areas: [Area;
         expect route_call(routes, "town: {town}\r\nstreet: {street}\r\nnumber: {number}")
           == best_of(scores)
       }
+    }
+  }
+}
+
+test "former names never change a call's line" (areas: [Area; 3]) {
+  // These sort in the opposite order, so a tie that went by them would show.
+  var source = table_json(areas)
+  for (name, former) in [("Z", "z"), ("a", "trunk-b"), ("b", "A")] {
+    source =
+      source.replace("\"name\": \"{name}\"", "\"name\": \"{name}\", \"formerly\": \"{former}\"")
+  }
+
+  (plain, renamed) = (table_of(areas), tables.parse(source))
+  expect renamed.former_names.size == 3
+  positions = [0, 4, 6, 8, 12, 16, 21].map(east => "latitude: 4\r\nlongitude: {east}")
+  for fields in positions + ["town: alder\r\nstreet: mill\r\nnumber: 1", "town: birch"] {
+    for origin in ["trunk-b", "z"] {
+      message = invite([record("loc@caller", fields)]).replace("trunk-12", origin)
+      expect route_capture(renamed, "f", message) == route_capture(plain, "f", message)
     }
   }
 }

@@ -138,3 +138,10 @@ pub proof fn order_of_areas_does_not_matter(a: RoutingTable, b: RoutingTable, ca
 
   claim decide(a, call).point == decide(b, call).point
 }
+
+pub proof fn former_names_do_not_matter(a: RoutingTable, b: RoutingTable, call: Call) {
+  require identical(a.points, b.points)
+  require identical(a.origins, b.origins) and a.default_point == b.default_point
+
+  claim decide(a, call) == decide(b, call)
+}

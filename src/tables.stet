@@ -9,6 +9,7 @@ pub type RoutingTable {
   pub readonly points: List<AnsweringPoint>,
   pub readonly origins: Map<Text, Text>,  // the name of each origin's answering point
   pub readonly default_point: Text,
+  pub readonly former_names: Map<Text, Text>,  // by present name, for those that have a `formerly`
 }
   // A call that falls back has somewhere to go.
   claim has_point(@points, @default_point)
@@ -18,6 +19,15 @@ pub type RoutingTable {
   claim every i in 0..@points.size {
     every j in 0..i { @points[i].name != @points[j].name }
   }
+  // So does a former name, and it's nobody's name now.
+  claim are_unambiguous(@former_names, @points)
+
+spec fn are_unambiguous(former_names: Map<Text, Text>, points: [AnsweringPoint]) -> Bool {
+  every name, former in former_names {
+    not has_point(points, former)
+      and every other, its_former in former_names { other == name or its_former != former }
+  }
+}
 
 pub spec fn has_point(points: [AnsweringPoint], name: Text) -> Bool {
   any point in points { point.name == name }
@@ -56,11 +66,26 @@ pub fn parse(source: [u8]) -> RoutingTable {
     fail document.at("default").error("isn't an answering point")
   }
 
-  RoutingTable { points, origins, default_point }
+  former_names = read_former_names(document.at("answering_points"), names)
+  RoutingTable { points, origins, default_point, former_names }
+}
+
+// This waits for all the names, since a `formerly` may clash with one further down.
+fn read_former_names(points: json.Node, names: Set<Text>) -> Map<Text, Text> {
+  var former_names = Map<Text, Text>(), in_use = copy names
+  for point in points.items() {
+    node = point.at("formerly")
+    if not node.has_value() { continue }
+    former = read_identifier(node)
+    if not in_use.add(former) { fail node.error("is already in use") }
+    former_names[point.at("name").text()] = former
+  }
+
+  former_names
 }
 
 fn read_point(node: json.Node) -> AnsweringPoint {
-  node.deny_unknown_names(["name", "origins", "polygons", "addresses"])
+  node.deny_unknown_names(["name", "formerly", "origins", "polygons", "addresses"])
   name = read_identifier(node.at("name"))
   polygons = node.at("polygons").opt_list(f: read_polygon) else []
   var addresses = AddressSet()

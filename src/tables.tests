@@ -38,6 +38,26 @@ test "an ambiguous or misspelled table is refused, with the place" {
   }
 }
 
+test "a former name is written as any name is" {
+  start = `"name": "b", "formerly": `
+  expect mistake(start + each(`"c"`, `"A"`, `"t"`, "null")) == "no mistake"
+  expect mistake(start + each(`""`, `"c "`, `" c"`, `"c\td"`, `["c"]`, "1")) == "formerly"
+}
+
+test "a former name can't be a name in the table, or another's former name" {
+  names: List<Text> = ["a", "b", "c"]
+  formers: List<Text> = [0, 1, 2].map(_ => each("a", "b", "c", "x", "y", "z"))
+  points = [0, 1, 2].map(at => `{"name": "` + names[at] + `", "formerly": "` + formers[at] + `"}`)
+  source = `{"default": "a", "answering_points": [` + points.join(", ") + "]}"
+
+  clash = [0, 1, 2].find_where(at => names.has(formers[at]) or formers[..at].has(formers[at]))
+  if clash is some(at) {
+    expect parse(source) fails json.Error { path, .. } and path == "answering_points[{at}].formerly"
+  } else {
+    expect parse(source).former_names == Map.of([0, 1, 2], at => (names[at], formers[at]))
+  }
+}
+
 test "a bad polygon is refused" {
   start = `"name": "b", "polygons": `
   expect mistake(start + "[[]]") == "polygons[0]"
