@@ -5,13 +5,20 @@ import ./report { Row }
 import ./routing
 import ./tables { RoutingTable }
 
-pub fn route(routes: RoutingTable, batch: Path) -> List<Row> {
+// Gives each file a row for each table. A file is read once, so they all see the same bytes.
+pub fn route(routes: [RoutingTable], batch: Path) -> List<List<Row>> {
+  require not routes.is_empty()
+
+  claim if succeeds {
+    every rows in result { rows.size == routes.size }
+  }
+
   claim if succeeds {
     (any route_folder(used, folder) returned rows {
       identical(used, routes) and folder == batch and result == rows
     })
-      or any route_one_file(used, file) returned row {
-        identical(used, routes) and file == batch and result == [row]
+      or any route_one_file(used, file) returned rows {
+        identical(used, routes) and file == batch and result == [rows]
       }
   }
 
@@ -22,27 +29,32 @@ pub fn route(routes: RoutingTable, batch: Path) -> List<Row> {
   }
 }
 
-fn route_one_file(routes: RoutingTable, file: Path) -> Row {
+fn route_one_file(routes: [RoutingTable], file: Path) -> List<Row> {
+  require not routes.is_empty()
+
   claim if succeeds {
     any io.read(from, _) returned capture {
-      from == file and result == route_capture(routes, result.file, capture)
+      from == file and are_for_capture(routes, result, result[0].file, capture)
     }
   }
 
-  route_capture(routes, "{file}", io.read(file))
+  (name, capture) = ("{file}", io.read(file))
+  routes.map(one => route_capture(one, name, capture))
 }
 
-fn route_folder(routes: RoutingTable, batch: Path) -> List<Row> {
+fn route_folder(routes: [RoutingTable], batch: Path) -> List<List<Row>> {
+  require not routes.is_empty()
+
   // Only folders are left out of what was listed, so a hidden file is a call like any other.
   claim if succeeds {
     any io.Folder.walk(_, _, _, _) returned entries {
-      result.map(row => row.file)
+      result.map(rows => rows[0].file)
         == entries.filter(entry => entry.stat.kind is not :folder).map(entry => entry.name)
     }
   }
 
   claim if succeeds {
-    every row in result { is_from_its_file(routes, row) }
+    every rows in result { are_from_their_file(routes, rows) }
   }
 
   // A Folder refuses to read a link or a pipe, so one of those can't mislead or stall the run.
@@ -51,35 +63,45 @@ fn route_folder(routes: RoutingTable, batch: Path) -> List<Row> {
   route_files(routes, folder, files.map(entry => entry.name))
 }
 
-// The row is for the bytes that were read from the file that it names. If that read failed, the row
-// goes to the default and is flagged.
-spec fn is_from_its_file(routes: RoutingTable, row: Row) -> Bool {
-  (any io.Folder.read(_, file, _) returned capture {
-    file == row.file and row == route_capture(routes, file, capture)
-  })
-    or (io.Folder.read(path: row.file) failed _
-      and row.point == routes.default_point
-      and row.routed_by is :default
-      and row.may_have_missed_a_call)
+// The rows are for the bytes of one read of the file that they name. If that read failed, each row
+// goes to its table's default and is flagged.
+spec fn are_from_their_file(routes: [RoutingTable], rows: [Row]) -> Bool {
+  0 < rows.size == routes.size
+    and ((any io.Folder.read(_, file, _) returned capture {
+      file == rows[0].file and are_for_capture(routes, rows, file, capture)
+    })
+      or (io.Folder.read(path: rows[0].file) failed _ and every at, row in rows {
+        row.file == rows[0].file
+          and row.point == routes[at].default_point
+          and row.routed_by is :default
+          and row.may_have_missed_a_call
+      }))
 }
 
-fn route_files(routes: RoutingTable, folder: io.Folder, files: [Text]) -> List<Row> {
-  // Each file gets one row, in order, whatever is in it and even if it can't be read.
+spec fn are_for_capture(routes: [RoutingTable], rows: [Row], file: Str, capture: [u8]) -> Bool {
+  rows.size == routes.size
+    and every at, row in rows { row == route_capture(routes[at], file, capture) }
+}
+
+fn route_files(routes: [RoutingTable], folder: io.Folder, files: [Text]) -> List<List<Row>> {
+  require not routes.is_empty()
+
+  // Each file gets its rows once, in order, whatever is in it and even if it can't be read.
   claim succeeds and result.size == files.size
-  claim every index, row in result { row.file == files[index] }
-  claim every row in result { is_from_its_file(routes, row) }
+  claim every index, rows in result { rows[0].file == files[index] }
+  claim every rows in result { are_from_their_file(routes, rows) }
 
-  var rows = List<Row>()
-  for file in files { rows.push(route_file(routes, folder, file)) }
-  rows
+  var routed = List<List<Row>>()
+  for file in files { routed.push(route_file(routes, folder, file)) }
+  routed
 }
 
-fn route_file(routes: RoutingTable, folder: io.Folder, file: Str) -> Row {
+fn route_file(routes: [RoutingTable], folder: io.Folder, file: Str) -> List<Row> {
   capture = folder.read(file) catch e {
-    return Row.of_unreadable_file(file, routes.default_point, e)
+    return routes.map(one => Row.of_unreadable_file(file, one.default_point, e))
   }
 
-  route_capture(routes, file, capture)
+  routes.map(one => route_capture(one, file, capture))
 }
 
 fn route_capture(routes: RoutingTable, file: Str, capture: [u8]) -> Row {

@@ -1,4 +1,5 @@
 // Writes generated tables as JSON, and compares each call's line with a plain model of README.md.
+import system { FakeDisk }
 import ./messages { invite, record, session }
 
 // A square with sides of 8. Neighbors overlap, share an edge or stand apart.
@@ -163,4 +164,23 @@ test "each hole of each polygon in the table counts" {
   (east, north) = each((2, 2), (6, 2), (6, 6))
   expect route_call(routes, "latitude: {north}\r\nlongitude: {west + east}") == "Z default"
   expect route_call(routes, "latitude: {north}\r\nlongitude: {west + east + 1}") == "b location"
+}
+
+fn disk_with_calls() -> FakeDisk {
+  var disk = FakeDisk.new()
+  for town in Town.all {
+    disk.files["calls/{town}"] = invite([record("loc@caller", "town: {town}")]).into_bytes()
+  }
+
+  disk
+}
+
+test "each file gets a row from each table"
+    with Fs, Disk, FileInfo, FileControl = disk_with_calls() {
+  empty = Area { squares: [], entries: [] }
+  alder = Area { squares: [], entries: [:town(:alder)] }
+  both = [table_of([alder, empty, empty]), table_of([empty, empty, alder])]
+  expect route(both, "calls").map(rows => rows.map(row => "{row.file} {row.point}").join(", "))
+    == ["alder b, alder a", "birch Z, birch Z"]
+  expect route(both, "calls/alder").map(rows => rows.map(row => row.point).join(", ")) == ["b, a"]
 }

@@ -22,7 +22,8 @@ fn main() -> u8 {
       batch == given.batch.path() and any io.read(path, _) returned contents {
         path == given.routing_table.path()
           and tables.parse(contents) returns parsed
-          and identical(used, parsed)
+          and used.size == 1
+          and identical(used[0], parsed)
       }
     }
   }
@@ -30,14 +31,16 @@ fn main() -> u8 {
   // Apart from --help, a run that exits with 0 or 1 has printed each row once, and nothing else.
   claim if result <= 1 {
     cli.read<Options> failed _ or any batches.route(_, _) returned routed {
-      io.printed() == routed.flat_map(row => "{row.line()}\n".bytes)
+      io.printed() == routed.flat_map(rows => "{rows[0].line()}\n".bytes)
     }
   }
 
   options = cli.read<Options>("route-calls") catch e { return cli.report(e) }
   source = io.read(options.routing_table.path()) catch e { return complain(2, "{e}") }
   routes = tables.parse(source) catch e { return complain(2, "{options.routing_table}: {e}") }
-  rows = batches.route(routes, options.batch.path()) catch e { return complain(2, "{e}") }
+  routed = batches.route([routes], options.batch.path()) catch e { return complain(2, "{e}") }
+  var rows = List<Row>()
+  for row in take routed { rows.append(row) }
   print_rows(rows) catch e { return complain(3, "the report is incomplete: {e}") }
   io.print_error(report.summary(rows))
 
