@@ -60,6 +60,13 @@ pub data Candidate { name: Text, fit: Fit }
 // `tied` has the other candidates of the winner's rank, in order of name.
 pub data Choice { winner: Candidate, tied: List<Candidate> }
 
+// Any tie is an overlap, unless the position is on the boundary of every area that's tied.
+pub fn Choice.is_overlap(self) -> Bool {
+  is_on_every_boundary =
+    @winner.fit is :on_boundary and @tied.all(other => other.fit is :on_boundary)
+  not @tied.is_empty() and not is_on_every_boundary
+}
+
 // A tie goes to the name that sorts first, so the order of `points` doesn't matter.
 pub fn choose(points: [AnsweringPoint], location: Location) -> Choice? {
   // Someone is chosen whenever an area contains the location, and it's one of those.

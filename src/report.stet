@@ -13,9 +13,11 @@ pub data Row {
   point: Text,
   routed_by: RoutedBy,
   reason: Text,
+  is_in_overlap: Bool,
   may_have_missed_a_call: Bool,
 }
 
+// These go from the best to the worst.
 pub type RoutedBy = location | origin | default
 
 pub fn Row.of_call(file: Str, call: Call, decision: Decision) -> Row {
@@ -49,6 +51,7 @@ pub fn Row.of_call(file: Str, call: Call, decision: Decision) -> Row {
     point: decision.point,
     routed_by,
     reason: clauses.join("; "),
+    is_in_overlap: decision.basis is :by_location(_, choice) and choice.is_overlap(),
     may_have_missed_a_call: call.condition is :several_messages,
   }
 }
@@ -60,6 +63,7 @@ pub fn Row.of_unreadable_file(file: Str, default_point: Str, error: io.Error) ->
     point: default_point,
     routed_by: :default,
     reason: "the file can't be read: {error.reason}",
+    is_in_overlap: false,
     may_have_missed_a_call: true,
   }
 }
@@ -96,9 +100,7 @@ fn explain_choice(location: Location, choice: Choice) -> Text {
   place = location.describe()
   others = choice.tied.map(other => other.name).join(", ")
   if not choice.tied.is_empty() {
-    is_shared_boundary =
-      choice.winner.fit is :on_boundary and choice.tied.all(other => other.fit is :on_boundary)
-    how = if is_shared_boundary { "on the boundary shared with" } else { "in an overlap with" }
+    how = if choice.is_overlap() { "in an overlap with" } else { "on the boundary shared with" }
     return "{place} is {how} {others}, and the first name wins"
   }
 

@@ -43,6 +43,17 @@ test "a shared boundary is told from an overlap" {
     == "Alder is in an overlap with west, and the first name wins"
 }
 
+test "a row is marked as an overlap by its areas, and not by a caller's words" {
+  two_alders = example.replace("Birch", "Alder")
+  on_boundary = located("latitude: 45.2\nlongitude: -122")
+  wider_west = example.replace("[-122, 45], [-122, 46]", "[-121.9, 45], [-121.9, 46]")
+  expect row(on_boundary, wider_west).is_in_overlap
+  expect row(located("town: Alder"), two_alders).is_in_overlap
+  expect not row(on_boundary).is_in_overlap
+  expect not row(located("town: Alder\nstreet: Terminal Way"), two_alders).is_in_overlap
+  expect not row(located("town: Alder\nstreet: it is in an overlap with east")).is_in_overlap
+}
+
 test "a boundary is only called shared if the position is on every area's boundary" {
   location: Location = :position(Position { latitude: 0, longitude: 0 })
   (a, b, c) = each(
