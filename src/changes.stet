@@ -1,0 +1,76 @@
+// Compares each call's decisions under an old table and a new one.
+import ./report { Row }
+import ./tables { RoutingTable }
+
+pub table Change | is_harmful: Bool {
+  worse          | true
+  overlap        | true
+  better         | false
+  moved          | false
+}
+
+// `from` is the answering point in `before`, under its new name if it was renamed.
+pub data ComparedCall { before: Row, after: Row, from: Text }
+
+// Whether `now`, in the new table, is the same answering point as `was` in the old one.
+pub spec fn is_same_point(older: RoutingTable, newer: RoutingTable, was: Text, now: Text) -> Bool {
+  if tables.has_point(older.points, now) { was == now } else { newer.former_names.get(now) == was }
+}
+
+// `routed` has each file's row under the old table, and then under the new one.
+pub fn compare(
+  older: RoutingTable,
+  newer: RoutingTable,
+  take routed: List<List<Row>>,
+) -> List<ComparedCall> {
+  require every rows in routed { rows.size == 2 }
+
+  claim result.size == routed.size
+  claim every at, call in result { call.before == routed[at][0] and call.after == routed[at][1] }
+  claim every call in result {
+    if tables.has_point(older.points, call.before.point)
+        and tables.has_point(newer.points, call.after.point) {
+      (call.from == call.after.point)
+        == is_same_point(older, newer, call.before.point, call.after.point)
+    }
+  }
+
+  renames = find_renames(older, newer)
+  var calls = List<ComparedCall>()
+  for rows in take routed {
+    (before, after) = (rows[0], rows[1])
+    calls.push(ComparedCall { before, after, from: renames.get(before.point) else before.point })
+  }
+
+  calls
+}
+
+// The new name of each answering point that was renamed, by its old name.
+fn find_renames(older: RoutingTable, newer: RoutingTable) -> Map<Text, Text> {
+  old_names = Set.of(older.points.map(point => point.name))
+  var renames = Map<Text, Text>()
+  for name, former in newer.former_names {
+    if not old_names.has(name) { renames[former] = name }
+  }
+
+  renames
+}
+
+// It's none if the call is unchanged.
+pub fn ComparedCall.change(self) -> Change? {
+  claim (result == :worse)
+    == ((@before.routed_by, @after.routed_by) is (:location, :origin | :default)
+      | (:origin, :default))
+
+  // No call changes its answering point or how it's routed, or enters an overlap, unnoticed.
+  claim (result is none)
+    == (@from == @after.point
+      and @before.routed_by == @after.routed_by
+      and (@before.is_in_overlap or not @after.is_in_overlap))
+
+  (was, now) = (Int(@before.routed_by), Int(@after.routed_by))
+  if now > was { return :worse }
+  if @after.is_in_overlap and not @before.is_in_overlap { return :overlap }
+  if now < was { return :better }
+  if @from != @after.point { :moved } else { none }
+}
