@@ -74,3 +74,21 @@ pub fn ComparedCall.change(self) -> Change? {
   if now < was { return :better }
   if @from != @after.point { :moved } else { none }
 }
+
+// A line for each changed call, in order.
+pub fn lines(calls: [ComparedCall]) -> List<Text> {
+  calls.filter_map(call => call.line(try call.change()))
+}
+
+// The nine columns, with tabs between them and no line ending.
+fn ComparedCall.line(self, change: Change) -> Text {
+  "{@after.call_columns()}\t{change.name}\t{@before.decision_columns()}\t{@after.decision_columns()}"
+}
+
+pub fn summary(calls: [ComparedCall]) -> Text {
+  counts = Change.all.map(
+    change => "{calls.count(call => call.change() == change).with_commas()} {change.name}"
+  )
+  unchanged = calls.count(call => call.change() is none)
+  "{calls.size.with_noun("call", "calls")}: {counts.join(", ")}, {unchanged.with_commas()} unchanged"
+}

@@ -4,47 +4,112 @@ import cli
 import io
 import system
 import ./batches
+import ./changes
 import ./report { Row }
-import ./tables
+import ./tables { RoutingTable }
 
 // Prints the answering point for each captured emergency call, and the reason.
 data Options {
   routing_table: cli.File,  // the answering points and their areas, as JSON
   batch: cli.File,          // a folder with a file for each call, or one such file
+  since: cli.File?,         // an older table: print just the calls that changed since then
 }
 
-Options is cli.Cli { routing_table as "TABLE", batch as "BATCH" }
+Options is cli.Cli {
+  routing_table as "TABLE", batch as "BATCH", since as "--since OLD"
+}
+
+type BadTable { message: Text }
 
 fn main() -> u8 {
-  // It routes the batch that was named, by the table that was named.
+  // It routes the batch that was named, by the table that was named, after any older one.
   claim before batches.route(used, batch) {
     any cli.read<Options>(_, _, _, _, _) returned given {
-      batch == given.batch.path() and any io.read(path, _) returned contents {
-        path == given.routing_table.path()
-          and tables.parse(contents) returns parsed
-          and used.size == 1
-          and identical(used[0], parsed)
+      batch == given.batch.path() and match given.since {
+        none => used.size == 1 and was_read(used[0], given.routing_table)
+        some(since) =>
+          used.size == 2 and was_read(used[0], since) and was_read(used[1], given.routing_table)
       }
     }
   }
 
-  // Apart from --help, a run that exits with 0 or 1 has printed each row once, and nothing else.
-  claim if result <= 1 {
-    cli.read<Options> failed _ or any batches.route(_, _) returned routed {
-      io.printed() == routed.flat_map(rows => "{rows[0].line()}\n".bytes)
+  // Apart from --help, a run that exits with 0, 1 or 4 has printed all its lines, and nothing else.
+  claim if result is 0 | 1 | 4 {
+    cli.read<Options> failed _ or any cli.read<Options>(_, _, _, _, _) returned given {
+      if given.since is none {
+        printed_report() and result != 4
+      } else {
+        printed_comparison(result)
+      }
     }
   }
 
   options = cli.read<Options>("route-calls") catch e { return cli.report(e) }
-  source = io.read(options.routing_table.path()) catch e { return complain(2, "{e}") }
-  routes = tables.parse(source) catch e { return complain(2, "{options.routing_table}: {e}") }
-  routed = batches.route([routes], options.batch.path()) catch e { return complain(2, "{e}") }
+  (if options.since is some(since) {
+    run_comparison(since, options)
+  } else {
+    run_report(options)
+  }) catch e {
+    match e {
+      BadTable(bad) => complain(2, bad.message)
+      io.Error(error) => complain(2, "{error}")
+    }
+  }
+}
+
+spec fn was_read(routes: RoutingTable, file: cli.File) -> Bool {
+  any io.read(path, _) returned contents {
+    path == file.path() and tables.parse(contents) returns parsed and identical(routes, parsed)
+  }
+}
+
+spec fn printed_report() -> Bool {
+  any batches.route(_, _) returned routed {
+    io.printed() == routed.flat_map(rows => "{rows[0].line()}\n".bytes)
+  }
+}
+
+// The exit code is 4 just when a call is worse, or is newly in an overlap.
+spec fn printed_comparison(exit_code: u8) -> Bool {
+  any batches.route(used, _) returned routed {
+    any changes.compare(older, newer, compared) returned calls {
+      used.size == 2
+        and identical(older, used[0])
+        and identical(newer, used[1])
+        and compared == routed
+        and io.printed() == changes.lines(calls).flat_map(line => "{line}\n".bytes)
+        and (exit_code == 4) == calls.any(call => call.change() is some(:worse | :overlap))
+    }
+  }
+}
+
+fn read_table(file: cli.File) -> RoutingTable {
+  source = io.read(file.path())
+  tables.parse(source) catch e { fail BadTable { message: "{file}: {e}" } }
+}
+
+fn run_report(options: Options) -> u8 {
+  routed = batches.route([read_table(options.routing_table)], options.batch.path())
   var rows = List<Row>()
   for row in take routed { rows.append(row) }
   print_rows(rows) catch e { return complain(3, "the report is incomplete: {e}") }
   io.print_error(report.summary(rows))
+  warn_of_missed_calls(rows.count(row => row.may_have_missed_a_call))
+}
 
-  to_check = rows.count(row => row.may_have_missed_a_call)
+fn run_comparison(since: cli.File, options: Options) -> u8 {
+  both = [read_table(since), read_table(options.routing_table)]
+  calls = changes.compare(both[0], both[1], batches.route(both, options.batch.path()))
+  print_lines(changes.lines(calls)) catch e {
+    return complain(3, "the comparison is incomplete: {e}")
+  }
+
+  io.print_error(changes.summary(calls))
+  exit_code = warn_of_missed_calls(calls.count(call => call.after.may_have_missed_a_call))
+  if calls.any(call => call.change() is some(change) and change.is_harmful) { 4 } else { exit_code }
+}
+
+fn warn_of_missed_calls(to_check: Int) -> u8 {
   if to_check == 0 { return 0 }
   complain(1, "{to_check.with_noun("file", "files")} couldn't be read, or held several messages")
 }
@@ -53,6 +118,12 @@ fn print_rows(rows: [Row]) fails io.Error {
   claim if succeeds { io.printed() == rows.flat_map(row => "{row.line()}\n".bytes) }
 
   io.with_stdout(add => for row in rows { add("{row.line()}\n") })
+}
+
+fn print_lines(lines: [Text]) fails io.Error {
+  claim if succeeds { io.printed() == lines.flat_map(line => "{line}\n".bytes) }
+
+  io.with_stdout(add => for line in lines { add("{line}\n") })
 }
 
 fn complain(exit_code: u8, message: Str) -> u8 {

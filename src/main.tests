@@ -124,3 +124,205 @@ test "a hole that only crosses or touches its outline is accepted" with scenario
     }
   })
 }
+
+// A table whose answering points have these fields.
+fn table_of(default_point: Str, points: [Str]) -> Text {
+  entries = points.map(fields => "\{{fields}}").join(", ")
+  `{"default": "` + default_point + `", "answering_points": [` + entries + "]}"
+}
+
+// The field for an area that's one rectangle.
+fn area(left: F64, bottom: F64, right: F64, top: F64) -> Text {
+  `"polygons": `
+    + "[[[[{left}, {bottom}], [{right}, {bottom}], [{right}, {top}], [{left}, {top}]]]]"
+}
+
+fn towns(names: [Str]) -> Text {
+  `"addresses": [` + names.map(name => `{"town": "` + name + `"}`).join(", ") + "]"
+}
+
+fn call_from(origin: Str, fields: Str) -> Text {
+  invite([record("loc@caller", fields)]).replace("trunk-12", origin)
+}
+
+fn call_at(origin: Str, latitude: F64, longitude: F64) -> Text {
+  call_from(origin, "latitude: {latitude}\r\nlongitude: {longitude}")
+}
+
+// Writes the tables to old.json and new.json, and the calls to calls/1.sip and onward.
+fn with_change(older: Str, newer: Str, calls: [Text], scene: fn()) {
+  scenarios.run(main, autostart: false, () => {
+    write_file("old.json", older)
+    write_file("new.json", newer)
+    for at, call in calls {
+      write_file("calls/{at + 1}.sip", call.replace("c1", "call-{at + 1}"))
+    }
+
+    scene()
+  })
+}
+
+const west_area = area(-123, 45, -122, 46)
+const east_area = area(-122, 45, -121, 46)
+const west = `"name": "west", "origins": ["trunk-1"], ` + west_area
+const east = `"name": "east", "origins": ["trunk-12"], ` + east_area
+const regional = `"name": "regional"`
+
+// West grows and loses a cell site. East shrinks, leaving a gap, and gains a town.
+fn with_moved_boundary(scene: fn()) {
+  older = table_of("regional", [
+    `"name": "west", "origins": ["trunk-1", "cell-17"], ` + "{west_area}, {towns(["Alder"])}",
+    east,
+    regional,
+  ])
+  newer = table_of("regional", [
+    `"name": "west", "origins": ["trunk-1"], `
+      + area(-123, 45, -121.8, 46)
+      + `, "addresses": [{"town": "Alder"}, {"town": "Alder", "street": "Mill Road"}]`,
+    `"name": "east", "origins": ["trunk-12"], `
+      + "{area(-121.8, 45.1, -121, 46)}, {towns(["Birch"])}",
+    regional,
+  ])
+  calls = [
+    call_at("trunk-1", 45.2, -122.8),
+    call_at("trunk-12", 45.5, -121.9),
+    call_at("trunk-12", 45.05, -121.5),
+    call_at("cell-17", 45.2, -122.8).replace("cid:loc", "cid:gone"),
+    call_from("trunk-1", "town: Birch"),
+    call_from("trunk-1", "town: Alder\r\nstreet: Mill Road"),
+    call_at("trunk-12", 45.5, -122),
+  ]
+  with_change(older, newer, calls, scene)
+}
+
+test "a comparison lists the changed calls, and exits with 4 if one is worse" with scenarios {
+  with_moved_boundary(() => {
+    expect run_command("--since old.json new.json calls") == CommandResult {
+      exit_code: 4,
+      stdout: "2.sip\tcall-2\tmoved\t"
+        + "east\tlocation\tlatitude 45.5, longitude -121.9 is inside its area\t"
+        + "west\tlocation\tlatitude 45.5, longitude -121.9 is inside its area\n"
+        + "3.sip\tcall-3\tworse\t"
+        + "east\tlocation\tlatitude 45.05, longitude -121.5 is inside its area\t"
+        + "east\torigin\tlatitude 45.05, longitude -121.5 is in no area; routed by origin trunk-12\n"
+        + "4.sip\tcall-4\tworse\t"
+        + "west\torigin\treference <gone@caller> names no body part; routed by origin cell-17\t"
+        + "regional\tdefault\treference <gone@caller> names no body part; "
+        + "origin cell-17 isn't in the table\n"
+        + "5.sip\tcall-5\tbetter\t"
+        + "west\torigin\tBirch is in no area; routed by origin trunk-1\t"
+        + "east\tlocation\tBirch is listed by town\n"
+        + "7.sip\tcall-7\tmoved\t"
+        + "east\tlocation\tlatitude 45.5, longitude -122 is on the boundary shared with west, "
+        + "and the first name wins\t"
+        + "west\tlocation\tlatitude 45.5, longitude -122 is inside its area\n",
+      stderr: "7 calls: 2 worse, 0 overlap, 1 better, 2 moved, 2 unchanged\n",
+    }
+
+    expect run_command("--since old.json new.json calls/1.sip")
+      == CommandResult { stderr: "1 call: 0 worse, 0 overlap, 0 better, 0 moved, 1 unchanged\n" }
+  })
+}
+
+test "a rename only lists the calls whose tie it changes" with scenarios {
+  coast = west.replace(`"west"`, `"coast", "formerly": "west"`)
+  calls = [
+    call_at("trunk-1", 45.2, -122.8),
+    call_at("trunk-1", 45.5, -122),
+    call_at("trunk-1", 10, 10),
+    call_at("trunk-9", 10, 10),
+  ]
+  shared = "location\tlatitude 45.5, longitude -122 is on the boundary shared with"
+  to_coast = "coast\t{shared} east, and the first name wins\n"
+  with_change(table_of("west", [west, east]), table_of("coast", [coast, east]), calls, () => {
+    expect run_command("--since old.json new.json calls") == CommandResult {
+      stdout: "2.sip\tcall-2\tmoved\teast\t{shared} west, and the first name wins\t{to_coast}",
+      stderr: "4 calls: 0 worse, 0 overlap, 0 better, 1 moved, 3 unchanged\n",
+    }
+
+    report = run_command("new.json calls")
+    expect report.exit_code == 0
+      and report.stdout.starts_with(
+        "1.sip\tcall-1\tcoast\tlocation\tlatitude 45.2, longitude -122.8 is inside its area\n"
+          + "2.sip\tcall-2\t{to_coast}"
+      )
+  })
+}
+
+test "a new overlap is listed, but an old one or a shared boundary isn't one" with scenarios {
+  older = table_of("regional", [
+    "{west}, {towns(["Alder", "Cedar"])}",
+    "{east}, {towns(["Birch", "Cedar"])}",
+    regional,
+  ])
+  newer = table_of("regional", [
+    "{west.replace("-122", "-121.8")}, {towns(["Alder", "Cedar", "Dock"])}",
+    "{east}, {towns(["Alder", "Birch", "Cedar", "Dock"])}",
+    `"name": "north", ` + area(-123, 46, -122, 47),
+    regional,
+  ])
+  calls = [call_at("trunk-1", 45.5, -121.9)]
+    + ["Alder", "Cedar", "Dock"].map(town => call_from("trunk-1", "town: {town}"))
+    + [call_at("trunk-1", 46, -122.5)]
+  overlap = "is in an overlap with west, and the first name wins"
+  with_change(older, newer, calls, () => {
+    expect run_command("--since old.json new.json calls") == CommandResult {
+      exit_code: 4,
+      stdout: "1.sip\tcall-1\toverlap\t"
+        + "east\tlocation\tlatitude 45.5, longitude -121.9 is inside its area\t"
+        + "east\tlocation\tlatitude 45.5, longitude -121.9 {overlap}\n"
+        + "2.sip\tcall-2\toverlap\twest\tlocation\tAlder is listed by town\t"
+        + "east\tlocation\tAlder {overlap}\n"
+        + "4.sip\tcall-4\toverlap\twest\torigin\tDock is in no area; routed by origin trunk-1\t"
+        + "east\tlocation\tDock {overlap}\n"
+        + "5.sip\tcall-5\tmoved\t"
+        + "west\tlocation\tlatitude 46, longitude -122.5 is on the boundary of its area\t"
+        + "north\tlocation\tlatitude 46, longitude -122.5 is on the boundary shared with west, "
+        + "and the first name wins\n",
+      stderr: "5 calls: 0 worse, 3 overlap, 0 better, 1 moved, 1 unchanged\n",
+    }
+  })
+}
+
+test "a file with two messages is compared, and its warning stays with code 4" with scenarios {
+  older = table_of("west", [west, `"name": "east"`])
+  newer =
+    table_of("east", [west.replace("trunk-1", "trunk-9"), east.replace("trunk-12", "trunk-1")])
+  var calls = ["trunk-1", "trunk-9", "trunk-5"].map(origin => call_from(origin, "town: Alder"))
+  calls[0] += call_from("trunk-1", "town: Alder").replace("c1", "call-9")
+  several = "origin\treference <loc@caller> may name more than one body part; "
+    + "routed by origin trunk-1; the file holds more messages, which weren't routed"
+  unlisted = "default\tAlder is in no area; origin trunk-5 isn't in the table"
+  warning = "route-calls: 1 file couldn't be read, or held several messages\n"
+  with_change(older, newer, calls, () => {
+    expect run_command("--since old.json new.json calls") == CommandResult {
+      exit_code: 1,
+      stdout: "1.sip\tcall-1\tmoved\twest\t{several}\teast\t{several}\n"
+        + "2.sip\tcall-2\tbetter\t"
+        + "west\tdefault\tAlder is in no area; origin trunk-9 isn't in the table\t"
+        + "west\torigin\tAlder is in no area; routed by origin trunk-9\n"
+        + "3.sip\tcall-3\tmoved\twest\t{unlisted}\teast\t{unlisted}\n",
+      stderr: "3 calls: 0 worse, 0 overlap, 1 better, 2 moved, 0 unchanged\n{warning}",
+    }
+
+    undone = run_command("--since new.json old.json calls")
+    expect undone.exit_code == 4
+    expect undone.stderr == "3 calls: 1 worse, 0 overlap, 0 better, 2 moved, 0 unchanged\n{warning}"
+  })
+}
+
+test "nothing is compared without two good tables and a batch" with scenarios {
+  bad = table_of("coast", [`"name": "coast", "formerly": "east"`, `"name": "east"`])
+  with_change(table_of("west", [west, east]), bad, [alder()], () => {
+    expect run_command("--since {each("old.json new.json", "new.json old.json")} calls")
+      == CommandResult {
+        exit_code: 2,
+        stderr: "route-calls: new.json: \"answering_points[0].formerly\": is already in use\n",
+      }
+
+    for operands in ["x old.json calls", "old.json x calls", "old.json old.json x"] {
+      expect run_command("--since {operands}")
+        == CommandResult { exit_code: 2, stderr: "route-calls: \"x\": no such file or folder\n" }
+    }
+  })
+}

@@ -86,9 +86,12 @@ pub fn Row.line(self) -> Text {
     cell(@reason).bytes,
   ]
 
-  call_id = @call_id else "-"
-  "{cell(@file)}\t{cell(call_id)}\t{cell(@point)}\t{@routed_by.name}\t{cell(@reason)}"
+  "{@call_columns()}\t{@decision_columns()}"
 }
+
+pub fn Row.call_columns(self) -> Text { "{cell(@file)}\t{cell(@call_id else "-")}" }
+
+pub fn Row.decision_columns(self) -> Text { "{cell(@point)}\t{@routed_by.name}\t{cell(@reason)}" }
 
 fn cell(text: Str) -> Text {
   claim if tables.is_printable(text) { result == text }
