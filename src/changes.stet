@@ -45,6 +45,13 @@ pub fn compare(
   calls
 }
 
+// The answering points of both tables. One that's in both comes twice, under its new name.
+pub fn point_names(older: RoutingTable, newer: RoutingTable) -> List<Text> {
+  renames = find_renames(older, newer)
+  older.points.map(point => renames.get(point.name) else point.name)
+    + newer.points.map(point => point.name)
+}
+
 // The new name of each answering point that was renamed, by its old name.
 fn find_renames(older: RoutingTable, newer: RoutingTable) -> Map<Text, Text> {
   old_names = Set.of(older.points.map(point => point.name))

@@ -4,16 +4,18 @@ import cli
 import io
 import system
 import ./batches
-import ./changes
+import ./changes { ComparedCall }
 import ./report { Row }
 import ./tables { RoutingTable }
+import ./totals
 
 // Prints the answering point for each captured emergency call, and the reason.
 data Options {
   routing_table: cli.File,  // the answering points and their areas, as JSON
-  batch: cli.File,          // a folder with a file for each call, or one such file
-  since: cli.File?,         // an older table: print just the calls that changed since then
-}
+  batch: cli.File,  // a folder with a file for each call, or one such file
+  since: cli.File?,  // an older table: print just the calls that changed since then
+  totals: Bool,  // with --since, print each answering point's totals in place of the calls
+} where since is not none or not totals, "--totals needs --since"
 
 Options is cli.Cli {
   routing_table as "TABLE", batch as "BATCH", since as "--since OLD"
@@ -39,7 +41,7 @@ fn main() -> u8 {
       if given.since is none {
         printed_report() and result != 4
       } else {
-        printed_comparison(result)
+        printed_comparison(given, result)
       }
     }
   }
@@ -70,14 +72,15 @@ spec fn printed_report() -> Bool {
 }
 
 // The exit code is 4 just when a call is worse, or is newly in an overlap.
-spec fn printed_comparison(exit_code: u8) -> Bool {
+spec fn printed_comparison(given: Options, exit_code: u8) -> Bool {
   any batches.route(used, _) returned routed {
     any changes.compare(older, newer, compared) returned calls {
       used.size == 2
         and identical(older, used[0])
         and identical(newer, used[1])
         and compared == routed
-        and io.printed() == changes.lines(calls).flat_map(line => "{line}\n".bytes)
+        and io.printed()
+          == comparison_lines(given, older, newer, calls).flat_map(line => "{line}\n".bytes)
         and (exit_code == 4) == calls.any(call => call.change() is some(:worse | :overlap))
     }
   }
@@ -100,13 +103,25 @@ fn run_report(options: Options) -> u8 {
 fn run_comparison(since: cli.File, options: Options) -> u8 {
   both = [read_table(since), read_table(options.routing_table)]
   calls = changes.compare(both[0], both[1], batches.route(both, options.batch.path()))
-  print_lines(changes.lines(calls)) catch e {
-    return complain(3, "the comparison is incomplete: {e}")
-  }
+  lines = comparison_lines(options, both[0], both[1], calls)
+  print_lines(lines) catch e { return complain(3, "the comparison is incomplete: {e}") }
 
   io.print_error(changes.summary(calls))
   exit_code = warn_of_missed_calls(calls.count(call => call.after.may_have_missed_a_call))
   if calls.any(call => call.change() is some(change) and change.is_harmful) { 4 } else { exit_code }
+}
+
+fn comparison_lines(
+  options: Options,
+  older: RoutingTable,
+  newer: RoutingTable,
+  calls: [ComparedCall],
+) -> List<Text> {
+  if options.totals {
+    totals.lines(changes.point_names(older, newer), calls)
+  } else {
+    changes.lines(calls)
+  }
 }
 
 fn warn_of_missed_calls(to_check: Int) -> u8 {

@@ -326,3 +326,50 @@ test "nothing is compared without two good tables and a batch" with scenarios {
     }
   })
 }
+
+test "totals count a call that changes its answering point, whatever its kind" with scenarios {
+  with_moved_boundary(() => {
+    expect run_command("--since old.json --totals new.json calls") == CommandResult {
+      exit_code: 4,
+      stdout: "point\teast\t3\t2\t1\t2\npoint\tregional\t0\t0\t1\t1\npoint\twest\t4\t2\t2\t4\n"
+        + "move\teast\twest\t2\nmove\twest\teast\t1\nmove\twest\tregional\t1\n",
+      stderr: "7 calls: 2 worse, 0 overlap, 1 better, 2 moved, 2 unchanged\n",
+    }
+  })
+}
+
+test "totals have each answering point of either table, under its new name" with scenarios {
+  older = table_of("regional", [
+    `"name": "west", ` + towns(["Alder"]),
+    `"name": "east", ` + towns(["Birch"]),
+    `"name": "hills", ` + towns(["Cedar"]),
+    `"name": "port", "formerly": "Harbor", ` + towns(["Dock"]),
+    `"name": "spare"`,
+    regional,
+  ])
+  newer = table_of("regional", [
+    `"name": "coast", "formerly": "west", ` + towns(["Alder"]),
+    `"name": "east", "formerly": "hills", ` + towns(["Birch", "Cedar"]),
+    `"name": "Harbor", ` + towns(["Dock"]),
+    `"name": "regional", "formerly": "state"`,
+  ])
+  calls = ["Alder", "Alder", "Birch", "Cedar", "Cedar", "Dock", "Elm"].map(
+    town => call_from("trunk-9", "town: {town}")
+  )
+  with_change(older, newer, calls, () => {
+    expect run_command("--since old.json --totals new.json calls") == CommandResult {
+      stdout: "point\tHarbor\t0\t0\t1\t1\npoint\tcoast\t2\t0\t0\t2\npoint\teast\t1\t0\t2\t3\n"
+        + "point\thills\t2\t2\t0\t0\npoint\tport\t1\t1\t0\t0\npoint\tregional\t1\t0\t0\t1\n"
+        + "point\tspare\t0\t0\t0\t0\nmove\thills\teast\t2\nmove\tport\tHarbor\t1\n",
+      stderr: "7 calls: 0 worse, 0 overlap, 0 better, 3 moved, 4 unchanged\n",
+    }
+  })
+}
+
+test "totals need an older table" with scenarios {
+  with_tool(() => {
+    run = run_command("--totals table.json calls")
+    expect (run.exit_code, run.stdout) == (2, "")
+    expect run.stderr.contains("--totals needs --since")
+  })
+}
