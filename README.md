@@ -14,17 +14,60 @@ reason. Totals go to standard error. Two lines of [the example's report](example
     2-boundary.sip	call-2	east	location	latitude 45.5, longitude -122 is on the boundary shared with west, and the first name wins
     4-twice.sip	call-4	west	origin	reference <loc@caller> names 2 body parts; routed by origin trunk-1
 
-To see which calls a boundary change moves, compare the new report with the last one:
-
-    tmp/main example/table.json example/calls | diff example/report.tsv -
-
 | Exit code | Meaning |
 |-|-|
 | 0 | Every call has its decision, including those that fell back. |
-| 1 | Every file has its line, but one couldn't be read or held several messages. |
-| 2 | Nothing was routed: the arguments or the table are wrong, or the batch can't be opened or listed. |
-| 3 | The report couldn't be written in full. |
+| 1 | Every file has its decision, but one couldn't be read or held several messages. |
+| 2 | Nothing was routed: the arguments or a table are wrong, or the batch can't be opened or listed. |
+| 3 | The output couldn't be written in full. |
+| 4 | A comparison was printed in full, and a call is `worse` or `overlap`. This comes before 1, whose warning is still given. |
 | 141 | The pipe that it was written to was closed, as by `head`. |
+
+## Comparing two tables
+
+`--since OLD` routes each call by both tables, and prints only the calls that changed. In
+[example/new-table.json](example/new-table.json), west is renamed coast and has lost a cell site:
+
+    tmp/main --since example/table.json example/new-table.json example/calls
+
+It prints these lines, and exits with 4, so that a script can hold the change back:
+
+    2-boundary.sip	call-2	moved	east	location	latitude 45.5, longitude -122 is on the boundary shared with west, and the first name wins	coast	location	latitude 45.5, longitude -122 is on the boundary shared with east, and the first name wins
+    6-cut.sip	call-6	worse	west	origin	the part named by reference <loc@caller> was cut short; routed by origin cell-17; the message was cut short	regional	default	the part named by reference <loc@caller> was cut short; origin cell-17 isn't in the table; the message was cut short
+
+The nine columns are the file, the Call-ID, the kind of change, the last three columns of the old
+table's report, and those three of the new table's. The kind is the first of these that fits:
+
+1. `worse`: how it's routed has dropped, in the order location, origin, default, even at the same
+   answering point.
+2. `overlap`: its location is now in an overlap, and wasn't before. A shared boundary isn't an
+   overlap, but two equally narrow address entries are.
+3. `better`: how it's routed has risen.
+4. `moved`: it goes to another answering point.
+
+Any other call is unchanged, even if its reason differs. Standard error has the count:
+
+    6 calls: 1 worse, 0 overlap, 0 better, 1 moved, 4 unchanged
+
+An answering point in the new table is the same as the old one with its name. Only if there's none
+is it the same as the old one that its `formerly` names. The old table's own `formerly` fields match
+nothing. Ties go by present names, so a rename can really move a call, as it does call-2 above.
+
+With `--totals` as well, totals replace the calls' lines:
+
+    tmp/main --since example/table.json --totals example/new-table.json example/calls
+
+Each answering point in either table has a `point` line, with its calls before, those it lost, those
+it gained and its calls after. A renamed one is under its new name. Then each `move` line has a
+loser, a gainer and a count. A call is lost and gained whenever its answering point differs,
+whatever its kind.
+
+    point	airport	0	0	0	0
+    point	coast	3	1	1	3
+    point	east	2	1	0	1
+    point	regional	1	0	1	2
+    move	coast	regional	1
+    move	east	coast	1
 
 ## A call
 

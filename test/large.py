@@ -1,5 +1,9 @@
 #!/usr/bin/env python3
-"""Routes a large archive against a grid of detailed areas, listed in two different orders."""
+"""Routes a large archive against a grid of detailed areas, listed in two different orders.
+
+Then it compares that table with one in which every answering point is renamed and some are emptied.
+"""
+import collections
 import json
 import math
 import os
@@ -63,6 +67,40 @@ for _ in range(2):
 
 assert [line.split("\t")[:4] for line in reports[0].splitlines()] == expected
 assert reports[0] == reports[1]
+
+# The new names sort as the old ones did, so only the emptied areas' calls change.
+emptied = {name(x, y) for x in range(SIDE // 2) for y in range(SIDE)}
+renamed = [
+    {**({} if point["name"] in emptied else point), "name": f"new-{point['name']}", "formerly": point["name"]}
+    for point in points
+]
+with open("new.json", "w") as file:
+    file.write(json.dumps({"default": f"new-{name(0, 0)}", "answering_points": renamed}))
+
+
+def columns(exit_code, *options):
+    start = time.monotonic()
+    run = subprocess.run([os.environ["PROGRAM"], *options, "new.json", "calls"], capture_output=True, text=True)
+    print(f"{' '.join(options) or 'the new report'} took {time.monotonic() - start:.1f} s")
+    assert run.returncode == exit_code
+    return [line.split("\t") for line in run.stdout.splitlines()]
+
+
+pairs = list(zip((line.split("\t") for line in reports[0].splitlines()), columns(0)))
+assert columns(4, "--since", "table.json") == [
+    old[:2] + ["moved" if new[3] == "location" else "worse"] + old[2:] + new[2:]
+    for old, new in pairs
+    if old[2] in emptied
+]
+
+trips = collections.Counter((f"new-{old[2]}", new[2]) for old, new in pairs)
+totals = []
+for point in sorted(point["name"] for point in renamed):
+    before, after = (sum(count for trip, count in trips.items() if trip[end] == point) for end in (0, 1))
+    stayed = trips[point, point]
+    totals.append(["point", point, *map(str, (before, before - stayed, after - stayed, after))])
+totals += [["move", *trip, str(count)] for trip, count in sorted(trips.items()) if trip[0] != trip[1]]
+assert columns(4, "--since", "table.json", "--totals") == totals
 
 
 def circle(radius, corners=200_000):

@@ -27,3 +27,37 @@ printf '%s\t%s\t%s\n' - regional default - regional default call-1 west location
 [ "$(grep -c "the file can't be read" out)" = 2 ]
 
 route 3 "$example/calls" /dev/full
+
+# Compares a table with the example's, saves what it prints in out and err, and checks its exit code.
+compare() {
+  expected=$1
+  shift
+  code=0
+  "$PROGRAM" --since "$example/table.json" "$@" 2> err || code=$?
+  [ "$code" = "$expected" ] || { echo "$*: expected $expected, but got $code: $(cat err)" >&2; exit 1; }
+}
+
+# Checks that README.md shows these lines, and no others that begin with the pattern.
+is_shown() {
+  grep -E "^    $1" "$example/../README.md" | cut -c 5- | diff - "$2"
+}
+
+compare 4 "$example/new-table.json" "$example/calls" > out
+is_shown '.*	(worse|overlap|better|moved)	' out
+is_shown '[0-9]+ calls: ' err
+compare 4 --totals "$example/new-table.json" "$example/calls" > out
+is_shown '(point|move)	' out
+
+# A pipe can only be read once, so both tables have to get the same bytes.
+cat "$example/calls/2-boundary.sip" | compare 0 "$example/new-table.json" /dev/stdin > out
+[ "$(cut -f 2-4,7 out)" = "$(printf 'call-2\tmoved\teast\tcoast')" ]
+
+# A file that can't be read goes to each table's default.
+sed 's/"default": "regional"/"default": "east"/' "$example/table.json" > east.json
+compare 1 east.json odd > out
+cut -f 1,3,4,7 out > changes
+printf '%s\tmoved\tregional\teast\n' a-link b-pipe | diff - changes
+grep -q "2 files couldn't be read" err
+
+compare 3 "$example/new-table.json" "$example/calls" > /dev/full
+compare 3 --totals "$example/new-table.json" "$example/calls" > /dev/full
