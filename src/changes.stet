@@ -1,5 +1,5 @@
 // Compares each call's decisions under an old table and a new one.
-import ./report { Row }
+import ./report { RoutedBy, Row }
 import ./tables { RoutingTable }
 
 pub table Change | is_harmful: Bool {
@@ -23,7 +23,7 @@ pub fn compare(
   newer: RoutingTable,
   take routed: List<List<Row>>,
 ) -> List<ComparedCall> {
-  require every rows in routed { rows.size == 2 }
+  proved require every rows in routed { rows.size == 2 }
 
   claim result.size == routed.size
   claim every at, call in result { call.before == routed[at][0] and call.after == routed[at][1] }
@@ -54,6 +54,14 @@ pub fn point_names(older: RoutingTable, newer: RoutingTable) -> List<Text> {
 
 // The new name of each answering point that was renamed, by its old name.
 fn find_renames(older: RoutingTable, newer: RoutingTable) -> Map<Text, Text> {
+  claim every was, now in result {
+    newer.former_names.get(now) == was and not tables.has_point(older.points, now)
+  }
+
+  claim every now, was in newer.former_names {
+    tables.has_point(older.points, now) or result.get(was) == now
+  }
+
   old_names = Set.of(older.points.map(point => point.name))
   var renames = Map<Text, Text>()
   for name, former in newer.former_names {
@@ -63,17 +71,23 @@ fn find_renames(older: RoutingTable, newer: RoutingTable) -> Map<Text, Text> {
   renames
 }
 
+spec fn is_above(a: RoutedBy, b: RoutedBy) -> Bool {
+  (a, b) is (:location, :origin | :default) | (:origin, :default)
+}
+
 // It's none if the call is unchanged.
 pub fn ComparedCall.change(self) -> Change? {
-  claim (result == :worse)
-    == ((@before.routed_by, @after.routed_by) is (:location, :origin | :default)
-      | (:origin, :default))
+  spec has_dropped = is_above(@before.routed_by, @after.routed_by)
+  spec is_new_overlap = @after.is_in_overlap and not @before.is_in_overlap
+
+  claim (result == :worse) == has_dropped
+  claim (result == :overlap) == (is_new_overlap and not has_dropped)
+  claim (result == :better)
+    == (is_above(@after.routed_by, @before.routed_by) and not is_new_overlap)
 
   // No call changes its answering point or how it's routed, or enters an overlap, unnoticed.
   claim (result is none)
-    == (@from == @after.point
-      and @before.routed_by == @after.routed_by
-      and (@before.is_in_overlap or not @after.is_in_overlap))
+    == (@from == @after.point and @before.routed_by == @after.routed_by and not is_new_overlap)
 
   (was, now) = (Int(@before.routed_by), Int(@after.routed_by))
   if now > was { return :worse }
@@ -84,11 +98,24 @@ pub fn ComparedCall.change(self) -> Change? {
 
 // A line for each changed call, in order.
 pub fn lines(calls: [ComparedCall]) -> List<Text> {
+  spec changed = calls.filter(call => call.change() is not none)
+
+  claim result.size == changed.size
+  claim every at, call in changed {
+    call.change() is some(change) and result[at] == call.line(change)
+  }
+
   calls.filter_map(call => call.line(try call.change()))
 }
 
 // The nine columns, with tabs between them and no line ending.
 fn ComparedCall.line(self, change: Change) -> Text {
+  spec before = @before.line().bytes.parts('\t')
+  spec after = @after.line().bytes.parts('\t')
+
+  claim not result.bytes.has('\n') and not result.bytes.has('\r')
+  claim result.bytes.parts('\t') == after[..2] + [change.name.bytes] + before[2..] + after[2..]
+
   "{@after.call_columns()}\t{change.name}\t{@before.decision_columns()}\t{@after.decision_columns()}"
 }
 

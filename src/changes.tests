@@ -1,5 +1,3 @@
-import ./report { RoutedBy }
-
 fn row(point: Str, routed_by: RoutedBy, is_in_overlap: Bool = false) -> Row {
   Row {
     file: "f",

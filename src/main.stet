@@ -71,7 +71,6 @@ spec fn printed_report() -> Bool {
   }
 }
 
-// The exit code is 4 just when a call is worse, or is newly in an overlap.
 spec fn printed_comparison(given: Options, exit_code: u8) -> Bool {
   any batches.route(used, _) returned routed {
     any changes.compare(older, newer, compared) returned calls {
@@ -79,11 +78,15 @@ spec fn printed_comparison(given: Options, exit_code: u8) -> Bool {
         and identical(older, used[0])
         and identical(newer, used[1])
         and compared == routed
-        and io.printed()
-          == comparison_lines(given, older, newer, calls).flat_map(line => "{line}\n".bytes)
-        and (exit_code == 4) == calls.any(call => call.change() is some(:worse | :overlap))
+        and is_complete(comparison_lines(given, older, newer, calls), calls, exit_code)
     }
   }
+}
+
+// The lines were printed, and the exit code is 4 just when a call is `worse` or `overlap`.
+spec fn is_complete(lines: [Text], calls: [ComparedCall], exit_code: u8) -> Bool {
+  io.printed() == lines.flat_map(line => "{line}\n".bytes)
+    and (exit_code == 4) == calls.any(call => call.change() is some(:worse | :overlap))
 }
 
 fn read_table(file: cli.File) -> RoutingTable {
@@ -92,20 +95,44 @@ fn read_table(file: cli.File) -> RoutingTable {
 }
 
 fn run_report(options: Options) -> u8 {
-  routed = batches.route([read_table(options.routing_table)], options.batch.path())
-  var rows = List<Row>()
-  for row in take routed { rows.append(row) }
+  claim if succeeds { result == 3 or (result <= 1 and printed_report()) }
+
+  rows = only_rows(batches.route([read_table(options.routing_table)], options.batch.path()))
   print_rows(rows) catch e { return complain(3, "the report is incomplete: {e}") }
   io.print_error(report.summary(rows))
   warn_of_missed_calls(rows.count(row => row.may_have_missed_a_call))
 }
 
+// Each file's one row. Taking the list frees it as it's copied, so the memory doesn't double.
+fn only_rows(take routed: List<List<Row>>) -> List<Row> {
+  proved require every by_table in routed { by_table.size == 1 }
+
+  claim result.flat_map(row => "{row.line()}\n".bytes)
+    == routed.flat_map(by_table => "{by_table[0].line()}\n".bytes)
+
+  var rows = List<Row>()
+  for at, by_table in take routed {
+    invariant rows.flat_map(row => "{row.line()}\n".bytes)
+      == (old routed)[..at].flat_map(done => "{done[0].line()}\n".bytes)
+
+    rows.push(by_table[0])
+  }
+
+  rows
+}
+
 fn run_comparison(since: cli.File, options: Options) -> u8 {
+  claim if succeeds { result == 3 or printed_comparison(options, result) }
+
   both = [read_table(since), read_table(options.routing_table)]
   calls = changes.compare(both[0], both[1], batches.route(both, options.batch.path()))
-  lines = comparison_lines(options, both[0], both[1], calls)
-  print_lines(lines) catch e { return complain(3, "the comparison is incomplete: {e}") }
+  print_comparison(comparison_lines(options, both[0], both[1], calls), calls)
+}
 
+fn print_comparison(lines: [Text], calls: [ComparedCall]) -> u8 {
+  claim result == 3 or is_complete(lines, calls, result)
+
+  print_lines(lines) catch e { return complain(3, "the comparison is incomplete: {e}") }
   io.print_error(changes.summary(calls))
   exit_code = warn_of_missed_calls(calls.count(call => call.after.may_have_missed_a_call))
   if calls.any(call => call.change() is some(change) and change.is_harmful) { 4 } else { exit_code }

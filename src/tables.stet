@@ -20,12 +20,12 @@ pub type RoutingTable {
     every j in 0..i { @points[i].name != @points[j].name }
   }
   // So does a former name, and it's nobody's name now.
-  claim are_unambiguous(@former_names, @points)
+  claim has_no_repeats(@former_names)
+  claim every _, former in @former_names { not has_point(@points, former) }
 
-spec fn are_unambiguous(former_names: Map<Text, Text>, points: [AnsweringPoint]) -> Bool {
+spec fn has_no_repeats(former_names: Map<Text, Text>) -> Bool {
   every name, former in former_names {
-    not has_point(points, former)
-      and every other, its_former in former_names { other == name or its_former != former }
+    every other, its_former in former_names { other == name or its_former != former }
   }
 }
 
@@ -72,8 +72,16 @@ pub fn parse(source: [u8]) -> RoutingTable {
 
 // This waits for all the names, since a `formerly` may clash with one further down.
 fn read_former_names(points: json.Node, names: Set<Text>) -> Map<Text, Text> {
+  claim if succeeds {
+    has_no_repeats(result) and every _, former in result { not names.has(former) }
+  }
+
   var former_names = Map<Text, Text>(), in_use = copy names
   for point in points.items() {
+    invariant every name in names { in_use.has(name) }
+    invariant every _, former in former_names { in_use.has(former) and not names.has(former) }
+    invariant has_no_repeats(former_names)
+
     node = point.at("formerly")
     if not node.has_value() { continue }
     former = read_identifier(node)

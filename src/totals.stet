@@ -15,7 +15,22 @@ fn point_line(name: Str, tally: Tally) -> Text {
   "point\t{name}\t{tally.before}\t{tally.lost}\t{tally.gained}\t{tally.after}"
 }
 
+spec fn is_tally_of(tally: Tally, name: Text, calls: [ComparedCall]) -> Bool {
+  tally.before == calls.count(call => call.from == name)
+    and tally.lost == calls.count(call => call.from == name and call.after.point != name)
+    and tally.gained == calls.count(call => call.from != name and call.after.point == name)
+    and tally.after == calls.count(call => call.after.point == name)
+}
+
 fn count_points(names: [Text], calls: [ComparedCall]) -> Map<Text, Tally> {
+  claim every name in names { result.has(name) }
+  claim every name, tally in result { is_tally_of(tally, name, calls) }
+
+  // No call vanishes, or is counted twice.
+  claim every _, tally in result { tally.before - tally.lost + tally.gained == tally.after }
+  claim result.values().sum(tally => tally.before) == calls.size
+  claim result.values().sum(tally => tally.after) == calls.size
+
   var tallies = Map.of(names, name => (name, Tally {}))
   for call in calls {
     moved = Int(call.from != call.after.point)
@@ -34,6 +49,11 @@ fn count_points(names: [Text], calls: [ComparedCall]) -> Map<Text, Tally> {
 
 // The number of calls, by loser and gainer.
 fn count_moves(calls: [ComparedCall]) -> Map<(Text, Text), Int> {
+  claim every loser: Text, gainer: Text {
+    count = calls.count(call => call.from == loser and call.after.point == gainer)
+    result.get((loser, gainer)) == if loser != gainer and count > 0 { some(count) } else { none }
+  }
+
   var moves = Map<(Text, Text), Int>()
   for call in calls {
     if call.from != call.after.point { moves.increment((call.from, call.after.point)) }
