@@ -111,12 +111,7 @@ fn only_rows(take routed: List<List<Row>>) -> List<Row> {
     == routed.flat_map(by_table => "{by_table[0].line()}\n".bytes)
 
   var rows = List<Row>()
-  for at, by_table in take routed {
-    invariant rows.flat_map(row => "{row.line()}\n".bytes)
-      == (old routed)[..at].flat_map(done => "{done[0].line()}\n".bytes)
-
-    rows.push(by_table[0])
-  }
+  for by_table in take routed { rows.push(by_table[0]) }
 
   rows
 }

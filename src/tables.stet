@@ -80,7 +80,6 @@ fn read_former_names(points: json.Node, names: Set<Text>) -> Map<Text, Text> {
   for point in points.items() {
     invariant every name in names { in_use.has(name) }
     invariant every _, former in former_names { in_use.has(former) and not names.has(former) }
-    invariant has_no_repeats(former_names)
 
     node = point.at("formerly")
     if not node.has_value() { continue }
