@@ -163,7 +163,9 @@ Proved, about the areas as they were read:
 - Two ways of writing a town or a street that have the same words match the same entries and the
   same addresses, however they're spaced. Splitting a name into words is only tested.
 - In a table that is accepted, no two answering points have one name, and the default and every
-  origin lead to one of them.
+  origin lead to one of them. No `formerly` is one of those names, or is given twice.
+- Two tables with the same areas, origins and default give each call the same decision, whatever
+  their former names. That `formerly` doesn't change how the rest is read is only tested.
 - Every hole in such a table has a corner inside its outline, or an edge that meets the outline.
   That every such hole is accepted is only tested, as is telling the inside from the outside.
 
@@ -175,6 +177,21 @@ Proved, about the report of a run that exits with 0 or 1:
   that the command named. If the file can't be read, its line gives the default.
 - The third column is exactly the name of an answering point in that table, and the fourth says how
   the call was routed. The fifth is the reason, unchanged if all of it is printable.
+
+Proved, about a comparison that exits with 0, 1 or 4:
+
+- Each file that was listed is routed by both of the tables that the command named, from the same
+  bytes, and just as their own reports would route it.
+- Without `--totals`, each changed call gets exactly one line, in order, and nothing else is printed
+  on standard output. Its nine columns are the kind and those of the two reports' lines, and nothing
+  in a call can add a line or a column.
+- The kind is the first that fits, and renamed answering points are matched as described above. The
+  exit code is 4 just when a call is `worse` or `overlap`. Telling whether a location is in an
+  overlap is only tested.
+- As the totals are counted, each is the number of calls that it stands for. For each answering
+  point, before minus lost plus gained is after, and before and after each add up to the batch.
+  Listing the answering points that have no calls, and sorting and printing the totals, are only
+  tested.
 
 The program's own indexes and arithmetic are also proved not to fail. That leaves out its libraries,
 and running out of memory.
@@ -193,7 +210,9 @@ Only tested:
   compared with a plain model on generated tables.
 - Whether a position is inside one ring, and which holes are accepted. Each is compared with an
   independent model.
-- Listing the batch, including hidden files and folders, the rest of each reason, the totals and the
-  exit codes.
+- Listing the batch, including hidden files and folders, the rest of each reason, the counts on
+  standard error and the other exit codes.
+- A whole comparison, with and without `--totals`, is checked on generated pairs of tables against a
+  plain model that works from their two reports.
 
 By hand, 300,000 calls against 400 areas of 2,000 corners each took about 8 seconds.

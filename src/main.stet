@@ -112,7 +112,6 @@ fn only_rows(take routed: List<List<Row>>) -> List<Row> {
 
   var rows = List<Row>()
   for by_table in take routed { rows.push(by_table[0]) }
-
   rows
 }
 
@@ -139,6 +138,8 @@ fn comparison_lines(
   newer: RoutingTable,
   calls: [ComparedCall],
 ) -> List<Text> {
+  claim options.totals or result == changes.lines(calls)
+
   if options.totals {
     totals.lines(changes.point_names(older, newer), calls)
   } else {
