@@ -70,17 +70,18 @@ assert reports[0] == reports[1]
 
 # The new names sort as the old ones did, so only the emptied areas' calls change.
 emptied = {name(x, y) for x in range(SIDE // 2) for y in range(SIDE)}
-renamed = [
-    {**({} if point["name"] in emptied else point), "name": f"new-{point['name']}", "formerly": point["name"]}
-    for point in points
-]
+renamed = []
+for point in points:
+    area = {} if point["name"] in emptied else point
+    renamed.append({**area, "name": f"new-{point['name']}", "formerly": point["name"]})
 with open("new.json", "w") as file:
     file.write(json.dumps({"default": f"new-{name(0, 0)}", "answering_points": renamed}))
 
 
 def columns(exit_code, *options):
     start = time.monotonic()
-    run = subprocess.run([os.environ["PROGRAM"], *options, "new.json", "calls"], capture_output=True, text=True)
+    command = [os.environ["PROGRAM"], *options, "new.json", "calls"]
+    run = subprocess.run(command, capture_output=True, text=True)
     print(f"{' '.join(options) or 'the new report'} took {time.monotonic() - start:.1f} s")
     assert run.returncode == exit_code
     return [line.split("\t") for line in run.stdout.splitlines()]
@@ -96,10 +97,10 @@ assert columns(4, "--since", "table.json") == [
 trips = collections.Counter((f"new-{old[2]}", new[2]) for old, new in pairs)
 totals = []
 for point in sorted(point["name"] for point in renamed):
-    before, after = (sum(count for trip, count in trips.items() if trip[end] == point) for end in (0, 1))
+    before, after = (sum(trips[trip] for trip in trips if trip[end] == point) for end in (0, 1))
     stayed = trips[point, point]
     totals.append(["point", point, *map(str, (before, before - stayed, after - stayed, after))])
-totals += [["move", *trip, str(count)] for trip, count in sorted(trips.items()) if trip[0] != trip[1]]
+totals += [["move", *trip, str(trips[trip])] for trip in sorted(trips) if trip[0] != trip[1]]
 assert columns(4, "--since", "table.json", "--totals") == totals
 
 

@@ -28,13 +28,13 @@ printf '%s\t%s\t%s\n' - regional default - regional default call-1 west location
 
 route 3 "$example/calls" /dev/full
 
-# Compares a table with the example's, saves what it prints in out and err, and checks its exit code.
+# Compares a table with the example's, saves its standard error in err, and checks its exit code.
 compare() {
   expected=$1
   shift
   code=0
   "$PROGRAM" --since "$example/table.json" "$@" 2> err || code=$?
-  [ "$code" = "$expected" ] || { echo "$*: expected $expected, but got $code: $(cat err)" >&2; exit 1; }
+  [ "$code" = "$expected" ] || { echo "$*: got exit code $code: $(cat err)" >&2; exit 1; }
 }
 
 # Checks that README.md shows these lines, and no others that begin with the pattern.
