@@ -1,7 +1,12 @@
 # Notes
 
 ## Open questions about the spec
-None.
+- Should a record be used if it's cut inside its latitude's or longitude's line? The ticket on
+  records that lack their boundary asks for any valid position, but `longitude: -12` may be the
+  start of `-122.8`, and rule 5 forbids routing on that. So such a call still goes by origin, even
+  if no digit was lost.
+- Is a record "half" if it's cut after both of those lines, as in `town: Ald`? It's taken not to be,
+  since its position is whole, and that's all that the call is routed on.
 
 ## Rules that must always hold
 1. Every call in the batch gets exactly one decision from each table, however damaged it is.
@@ -37,6 +42,16 @@ None.
   line ending, so a capture that ends in `--part` ends in a boundary. Content-Length is ignored.
 - In a capture that was cut short, a whole record is used if the reference names no other captured
   part, and the reason says that it was cut. A cut before a multipart's first boundary is malformed.
+- A record that isn't whole gives its position if the lines of both coordinates have ended. For
+  this, a CR just before the cut ends a line, since no digit can follow it.
+  - The lines are those of the decoded text. A cut that leaves the transfer encoding damaged leaves
+    the record unusable.
+  - A last line that's cut in its name is skipped. One that's cut in its value can still repeat a
+    field.
+  - If the capture ends in the start of the record's own boundary line, all of the record is there,
+    so its text needs no last line ending.
+  - The line ending before an outer multipart's boundary line, or before the start of one that can't
+    be the record's own, belongs to that boundary. It doesn't end a coordinate's line.
 - A Content-ID that's cut counts as far as it was captured, so `<loc@a` from `<loc@ab>` is a second
   part for `cid:loc@a`, and `<loc@` isn't.
 - A message is malformed, and routes by origin, if a header has a line that isn't a field, a
