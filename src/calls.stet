@@ -1,6 +1,7 @@
 // Reads a captured call setup message. Any bytes give a Call, which holds whatever could be read.
 import system
 import extra/mime
+import ./geometry { Position }
 import ./multiparts
 import ./records { Flaw, Location }
 
@@ -11,7 +12,8 @@ pub type Reference = missing | unusable | content_id(Text)
 pub type Content = location(Location) | flawed(Flaw)
 
 // A malformed part may have several identifiers, and each of them names it.
-pub data BodyPart { ids: List<Text>, content: Content }
+// A part is cut short if no boundary line of its own multipart follows it.
+pub data BodyPart { ids: List<Text>, content: Content, is_cut_short: Bool = false }
 
 // If a body is `cut_short`, all its captured parts were found. If it's worse, some may be hidden.
 pub type Condition =
@@ -231,7 +233,7 @@ fn condition_of(
   if has_false_boundary { return :false_boundary }
 
   // The parser doesn't report a nested multipart that lacks its closing boundary.
-  has_cut_part = parts.any(part => part.content == :flawed(:cut_short))
+  has_cut_part = parts.any(part => part.is_cut_short)
   if problems.is_empty() and not has_cut_part { :whole } else { :cut_short }
 }
 
@@ -239,7 +241,9 @@ fn condition_of(
 fn collect_parts(parent: mime.Part, edit found: List<BodyPart>) {
   if not parent.is_multipart { return }
   for part in parent.parts {
-    found.push(BodyPart { ids: content_ids(part), content: read_content(part, parent) })
+    is_cut_short = part.end == parent.end
+    content = if is_cut_short { read_cut_content(part) } else { read_content(part) }
+    found.push(BodyPart { ids: content_ids(part), content, is_cut_short })
     collect_parts(part, edit found)
   }
 }
@@ -268,12 +272,26 @@ fn without_open_comment(value: [u8]) -> [u8] {
   if opened.first() is some(at) { value.first_items(at) } else { value }
 }
 
-fn read_content(part: mime.Part, parent: mime.Part) -> Content {
-  // With no boundary of its own multipart after it, a longitude of -12 may be the start of -122.5.
-  if part.end == parent.end { return :flawed(:cut_short) }
+fn read_content(part: mime.Part) -> Content {
   if part.headers.content_type() != records.content_type { return :flawed(:not_a_record) }
 
   text = part.text_strict() catch _ { return :flawed(:undecodable) }
   location = records.parse(text) catch flaw { return :flawed(flaw) }
   :location(location)
+}
+
+// Whatever else is wrong with such a part, the cut may be to blame.
+fn read_cut_content(part: mime.Part) -> Content {
+  if cut_position(part) is some(position) {
+    :location(:position(position))
+  } else {
+    :flawed(:cut_short)
+  }
+}
+
+fn cut_position(part: mime.Part) -> Position? {
+  if part.headers.content_type() != records.content_type { return none }
+
+  text = part.text_strict() catch _ { return none }
+  records.position_before_cut(text)
 }

@@ -215,3 +215,72 @@ test "a house number may have a # in front, or a comma after its thousands" {
   expect route_address("town: Alder\nstreet: Mill Road\nnumber: {number}", table_text)
     == "{point}: {number} Mill Road, Alder is listed by {detail}"
 }
+
+// A call whose capture ends with these bytes of its record.
+fn cut_after(fields: Str) -> Text { located(fields).trim_suffix("\r\n\r\n--outer--\r\n") }
+
+const cut_in_west = "f\tc1\twest\tlocation\tlatitude 45.2, longitude -122.8 is inside its area; "
+  + "the message was cut short"
+
+const cut_and_unused =
+  "f\tc1\teast\torigin\tthe part named by reference <loc@caller> was cut short; "
+    + "routed by origin trunk-12; the message was cut short"
+
+test "a position is used from a record that lacks its boundary" {
+  fields = each(in_west, "longitude: -122.8\r\nlatitude: 45.2")
+  message = cut_after(fields + each("\r\n", "\r\n\r\n", "\r\nmeth", "\r\nmethod: g"))
+  expect row(message.replace("\r\n", each("\r\n", "\n"))).line() == cut_in_west
+}
+
+test "a cut record's position may be in a tie, or in no area" {
+  expect row(cut_after("latitude: 45.5\nlongitude: -122\n")).line()
+    == "f\tc1\teast\tlocation\tlatitude 45.5, longitude -122 is on the boundary shared with west, "
+      + "and the first name wins; the message was cut short"
+
+  outside = cut_after("latitude: 47.5\nlongitude: -122.8\n")
+  cause = "latitude 47.5, longitude -122.8 is in no area"
+  expect row(outside).line()
+    == "f\tc1\teast\torigin\t{cause}; routed by origin trunk-12; the message was cut short"
+  expect row(outside.replace("trunk-12", "trunk-9")).line()
+    == "f\tc1\tregional\tdefault\t{cause}; origin trunk-9 isn't in the table; "
+      + "the message was cut short"
+}
+
+test "a coordinate that may have lost its end isn't used" {
+  // The first would go to east by its location, though the caller is in west.
+  fields = each("latitude: 45.2\r\nlongitude: -122", in_west, "longitude: -122.8\r\nlatitude: 45")
+  expect row(cut_after(fields)).line() == cut_and_unused
+}
+
+test "any other part that was cut short isn't used" {
+  message = each(
+    cut_after("town: Alder\nstreet: Mill Road\nnumber: 120\n"),
+    cut_after("latitude: 45.2\n"),
+    cut_after("latitude: 95\nlongitude: -122.8\n"),
+    cut_after("{in_west}\nlongitude: -121.5\n"),
+    cut_after("{in_west}\n").replace("application/x-location-record", "text/plain"),
+    cut_after("{in_west}\n").replace("Content-ID", "Content-Transfer-Encoding: rot13\nContent-ID"),
+  )
+  expect row(message).line() == cut_and_unused
+}
+
+test "a cut record has to be the only part that's named, in a sound message" {
+  message = cut_after("{in_west}\r\n")
+  expect row(message.replace(session, record("loc@caller", "latitude: 45.5\nlongitude: -121.5")))
+      .line()
+    == "f\tc1\teast\torigin\treference <loc@caller> names 2 body parts; routed by origin trunk-12; "
+      + "the message was cut short"
+  expect row(message.replace("v=0", "v=0\r\n--outer x")).line()
+    == "f\tc1\teast\torigin\treference <loc@caller> may name more than one body part; routed by "
+      + "origin trunk-12; the message is malformed: a line begins with a boundary but isn't one"
+}
+
+// A call whose inner multipart ends with these bytes of its record, though the outer one goes on.
+fn wrapped_after(fields: Str) -> Text {
+  invite([multipart("inner", [record("loc@caller", fields)]).trim_suffix("\r\n\r\n--inner--\r\n")])
+}
+
+test "an outer boundary's line ending doesn't end a coordinate" {
+  expect row(wrapped_after("{in_west}\r\n")).line() == cut_in_west
+  expect row(wrapped_after(in_west)).line() == cut_and_unused
+}
