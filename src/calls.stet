@@ -187,27 +187,31 @@ const limits = mime.Limits { max_parts: 10_000 + 1 }
 
 fn read_body(message: Message) -> (List<BodyPart>, Condition) {
   entity = mime_entity(message)
-  (root, problems) = mime.parse(entity, limits)
+  (root, problems) = mime.parse(without_cut_field_name(entity), limits)
   var parts = List<BodyPart>()
-  collect_parts(root, edit parts)
+  collect_parts(entity, root, :capture_end, edit parts)
   (parts, condition_of(message, parts, problems, multiparts.has_false_boundary(entity, root)))
 }
 
-// Returns the message in the form that the MIME parser should see.
+// Returns the message with a header that the MIME parser can read.
 fn mime_entity(message: Message) -> List<u8> {
   var entity = copy message.header
   entity.extend("\r\n")
-  if message.body is some(body) { entity.extend(without_cut_field_name(body)) }
+  if message.body is some(body) { entity.extend(body) }
   entity
 }
 
 // A cut in the middle of a field's name would make a short body look like a malformed one. Any
 // other last line is kept, since it may be a boundary or the rest of a folded Content-ID.
 fn without_cut_field_name(body: [u8]) -> [u8] {
-  last_line_at = if body.find_last('\n') is some(at) { at + 1 } else { 0 }
+  last_line_at = last_line_start(body)
   last_line = body[last_line_at..].trim_end()
   is_cut_name = last_line.all(byte => name_bytes.has(byte)) and not last_line.starts_with("--")
   if is_cut_name { body[..last_line_at] } else { body }
+}
+
+fn last_line_start(bytes: [u8]) -> Int {
+  if bytes.find_last('\n') is some(at) { at + 1 } else { 0 }
 }
 
 // What SIP allows in a field's name (RFC 3261).
@@ -237,15 +241,38 @@ fn condition_of(
   if problems.is_empty() and not has_cut_part { :whole } else { :cut_short }
 }
 
+// What follows a part. A boundary is `cut` if the capture ends in the start of its line.
+type Ending = own_boundary | outer_boundary | cut_own_boundary | cut_outer_boundary | capture_end
+
 // Nested multiparts are searched too. An attached message isn't, since its parts are its own.
-fn collect_parts(parent: mime.Part, edit found: List<BodyPart>) {
+fn collect_parts(
+  entity: [u8],
+  parent: mime.Part,
+  parent_ending: Ending,
+  edit found: List<BodyPart>,
+) {
   if not parent.is_multipart { return }
   for part in parent.parts {
     is_cut_short = part.end == parent.end
-    content = if is_cut_short { read_cut_content(part) } else { read_content(part) }
-    found.push(BodyPart { ids: content_ids(part), content, is_cut_short })
-    collect_parts(part, edit found)
+    ending = if is_cut_short { cut_ending(entity, parent, parent_ending) } else { :own_boundary }
+    found.push(BodyPart {
+      ids: content_ids(part),
+      content: read_content(entity, part, ending),
+      is_cut_short,
+    })
+
+    collect_parts(entity, part, ending, edit found)
   }
+}
+
+// The ending of a part that runs to the end of its multipart, `parent`.
+fn cut_ending(entity: [u8], parent: mime.Part, parent_ending: Ending) -> Ending {
+  if parent_ending is :own_boundary | :outer_boundary { return :outer_boundary }
+  if multiparts.starts_boundary_line(entity[last_line_start(entity)..], parent) {
+    return :cut_own_boundary
+  }
+
+  if parent_ending is :capture_end { :capture_end } else { :cut_outer_boundary }
 }
 
 fn content_ids(part: mime.Part) -> List<Text> {
@@ -272,7 +299,15 @@ fn without_open_comment(value: [u8]) -> [u8] {
   if opened.first() is some(at) { value.first_items(at) } else { value }
 }
 
-fn read_content(part: mime.Part) -> Content {
+fn read_content(entity: [u8], part: mime.Part, ending: Ending) -> Content {
+  if ending is :own_boundary { return read_record(part) }
+
+  // Whatever else is wrong with a part that was cut short, the cut may be to blame.
+  position = read_cut_position(entity, part, ending) else return :flawed(:cut_short)
+  :location(:position(position))
+}
+
+fn read_record(part: mime.Part) -> Content {
   if part.headers.content_type() != records.content_type { return :flawed(:not_a_record) }
 
   text = part.text_strict() catch _ { return :flawed(:undecodable) }
@@ -280,18 +315,25 @@ fn read_content(part: mime.Part) -> Content {
   :location(location)
 }
 
-// Whatever else is wrong with such a part, the cut may be to blame.
-fn read_cut_content(part: mime.Part) -> Content {
-  if cut_position(part) is some(position) {
-    :location(:position(position))
-  } else {
-    :flawed(:cut_short)
-  }
-}
-
-fn cut_position(part: mime.Part) -> Position? {
+fn read_cut_position(entity: [u8], part: mime.Part, ending: Ending) -> Position? {
   if part.headers.content_type() != records.content_type { return none }
 
-  text = part.text_strict() catch _ { return none }
-  records.position_before_cut(text)
+  // It's parsed again, since the first pass may have lost its last line or kept a cut boundary.
+  captured = match ending {
+    :own_boundary | :outer_boundary => entity[part.start..part.end]
+    :cut_own_boundary | :cut_outer_boundary => without_boundary_line(entity[part.start..])
+    :capture_end => entity[part.start..]
+  }
+
+  (record, problems) = mime.parse(captured.trim_partial_char(), limits)
+  if not problems.is_empty() { return none }
+  text = record.text_strict() catch _ { return none }
+  if ending is :cut_own_boundary { return records.position_in(text) }  // None of it was lost.
+  records.position_before_cut(text.first_bytes(without_cut_field_name(text).size))
+}
+
+// The line ending before a boundary belongs to it, so it doesn't show that a part's line had ended.
+fn without_boundary_line(bytes: [u8]) -> [u8] {
+  (before, _) = bytes.cut_last('\n')
+  before.strip_suffix("\r") else before
 }

@@ -62,7 +62,6 @@ test "nested parts are found, but not those of an attached message" {
 
 test "a cut never changes an origin or a location" {
   whole = invite([record("loc@caller", "latitude: 45.25\r\nlongitude: -122.75"), session])
-  record_end = (whole.find_bytes("Content-Type: application/sdp") else panic("it's there")) - 2
   position_end = (whole.find_bytes("-122.75") else panic("it's there")) + "-122.75\r".size
   location = parse(whole).parts[0].content
   expect location is :location(_)
@@ -70,8 +69,7 @@ test "a cut never changes an origin or a location" {
   for size in 0..whole.size - 2 {
     call = parse(whole[..size])
     expect call.origin is none or call.origin == "trunk-12"
-    if size >= record_end
-        or (size >= position_end and not whole[position_end..size].contains("--")) {
+    if size >= position_end {
       expect call.parts[0].content == location and call.condition == :cut_short
     } else {
       expect call.parts.all(part => part.content == :flawed(:cut_short))

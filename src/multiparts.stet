@@ -11,6 +11,14 @@ pub fn has_false_boundary(entity: [u8], root: mime.Part) -> Bool {
   search(root, edit lines)
 }
 
+// Whether `line`, which a capture ends in, may be the start of one of this multipart's boundary
+// lines.
+pub fn starts_boundary_line(line: [u8], multipart: mime.Part) -> Bool {
+  if not line.starts_with("-") { return false }
+  padded = boundary_of(multipart.headers) else return false
+  concat(["--", padded.trim_end_chars(blanks), "--"]).starts_with(line)
+}
+
 // A last line with no line ending is left out. It may be a cut boundary, and no part follows it.
 fn dash_lines(entity: [u8]) -> List<DashLine> {
   var lines = List<DashLine>(), rest = entity

@@ -47,7 +47,7 @@ pub fn position_before_cut(text: Str) -> Position? {
   if position_in(ended_lines) == position { position } else { none }
 }
 
-fn position_in(text: Str) -> Position? {
+pub fn position_in(text: Str) -> Position? {
   location = parse(text) catch _ { return none }
   if location is :position(position) { position } else { none }
 }

@@ -1,3 +1,4 @@
+import codec
 import json
 import extra/mime
 import ./areas { Candidate, Fit }
@@ -283,4 +284,52 @@ fn wrapped_after(fields: Str) -> Text {
 test "an outer boundary's line ending doesn't end a coordinate" {
   expect row(wrapped_after("{in_west}\r\n")).line() == cut_in_west
   expect row(wrapped_after(in_west)).line() == cut_and_unused
+}
+
+test "the start of a boundary line isn't part of the record" {
+  message = cut_after("{in_west}\r\n{each("-", "--", "--ou", "--outer-")}")
+  expect row(message.replace("\r\n", each("\r\n", "\n"))).line() == cut_in_west
+}
+
+test "the start of a boundary line doesn't make any other record usable" {
+  fields = each("town: Alder", "latitude: 45.2", "{in_west}\r\nlatitude: 45.2", "{in_west}\r\noops")
+  expect row(cut_after("{fields}\r\n{each("-", "--ou")}")).line() == cut_and_unused
+}
+
+test "dashes that aren't the start of a boundary line at the very end spoil a record" {
+  dashes = each("--other", "--outer x", "--outer-x", "--ou\r\n", "-\r\n", "--ou\r\n--ou")
+  expect row(cut_after("{in_west}\r\n{dashes}")).line() == cut_and_unused
+  expect row(wrapped_after("{in_west}\r\n--inn")).line() == cut_and_unused
+}
+
+test "a nested record may end in the start of its own boundary, or of an outer one" {
+  start = wrapped_after(in_west).trim_suffix("--outer--\r\n")
+  expect row(start + each("", "-", "--inn", "--inner-")).line() == cut_in_west
+
+  // Here the inner multipart was cut first, so the longitude needs a line ending of its own.
+  outer = each("--o", "--outer-")
+  expect row(start + outer).line() == cut_and_unused
+  expect row("{start}\r\n{outer}").line() == cut_in_west
+}
+
+fn encoded(encoding: Str, body: Str) -> Text {
+  cut_after(body).replace("Content-ID", "Content-Transfer-Encoding: {encoding}\r\nContent-ID")
+}
+
+test "a cut record's lines are those of its decoded text" {
+  expect row(encoded("base64", codec.base64("{in_west}\r\n") + each("", "\r\n"))).line()
+    == cut_in_west
+  expect row(encoded("base64", codec.base64("{in_west}\r\n\n"))).line() == cut_in_west
+  expect row(encoded("base64", codec.base64(in_west) + "\r\n")).line() == cut_and_unused
+  expect row(encoded("base64", codec.base64(in_west) + each("\r\n-", "\n--ou"))).line()
+    == cut_in_west
+
+  first_line = "latitude: 45.2\r\nlongitude: -122=\r\n"
+  expect row(encoded("quoted-printable", first_line)).line() == cut_and_unused
+  expect row(encoded("quoted-printable", first_line + ".8\r\n")).line() == cut_in_west
+}
+
+test "a cut in a character after the position doesn't lose it" {
+  call = calls.parse(concat([cut_after("{in_west}\r\ntown: Z"), [0xc3]]))
+  expect Row.of_call("f", call, routing.decide(tables.parse(example), call)).line() == cut_in_west
 }
