@@ -1,6 +1,7 @@
 // Builds messages whose parts are known, to check what is found when one is cut at each byte.
 import ./addresses { Address }
 import ./calls { Condition, Content }
+import ./geometry { Position }
 
 // The ways of writing a part's identifier, which goes between `before` and `after`.
 table Spelling | before: Str                      | after: Str {
@@ -25,15 +26,16 @@ table Id | text: Str {
   second | "loc@b"
 }
 
-type Kind = session | record | multipart
+type Kind = session | address | position | multipart
 
 // A multipart holds the next part. Any other part ends this many of the multiparts that it's in.
 data Part { kind: Kind, id: (Id, Spelling)?, ends: Depth }
 type Depth = Int where 0 <= it <= 2
 type Parts = List<Part> where it.size <= 4
 
-// How many bytes have to be captured for a part's identifier, and for the part to be whole.
-data Landmark { part: Part, id_end: Int, whole_at: Int? }
+// How many bytes have to be captured for a part's identifier, for its text without the last line
+// ending, and for the part to be whole.
+data Landmark { part: Part, id_end: Int, text_end: Int, whole_at: Int? }
 
 type Sample {
   newline: Text,
@@ -70,7 +72,7 @@ fn Sample.write_part(edit self, part: Part) {
   @write_boundary(is_last: false)
   match part.kind {
     :session => @write("Content-Type: application/sdp\n")
-    :record => @write("Content-Type: application/x-location-record\n")
+    :address | :position => @write("Content-Type: application/x-location-record\n")
     :multipart => @begin_multipart()
   }
 
@@ -81,9 +83,14 @@ fn Sample.write_part(edit self, part: Part) {
     @write("{spelling.after}\n")
   }
 
-  @landmarks.push(Landmark { part, id_end, whole_at: none })
+  match part.kind {
+    :session | :address => @write("\ntown: Alder\nstreet: Mill Road\nnumber: 120")
+    :position => @write("\ntown: Alder\nlatitude: 45.25\nlongitude: -122.75")
+    :multipart => {}
+  }
+
+  @landmarks.push(Landmark { part, id_end, text_end: @text.size, whole_at: none })
   if part.kind is :multipart { return }
-  @write("\ntown: Alder\nstreet: Mill Road\nnumber: 120")
   for _ in 0..min(part.ends, @open - 1) { @write_boundary(is_last: true) }
 }
 
@@ -113,7 +120,29 @@ fn Sample.is_whole_at(self, mark: Landmark, size: Int) -> Bool {
   end <= size and @text[end..size] != "-"
 }
 
-fn whole_record() -> Content { :location(:address(Address("Alder", "Mill Road", "120"))) }
+fn whole_record(kind: Kind) -> Content {
+  if kind is :position {
+    return :location(:position(Position { latitude: 452_500_000, longitude: -1_227_500_000 }))
+  }
+
+  :location(:address(Address("Alder", "Mill Road", "120")))
+}
+
+// A position only needs the first byte of its line ending.
+fn Sample.is_usable_at(self, mark: Landmark, size: Int) -> Bool {
+  match mark.part.kind {
+    :address => @is_whole_at(mark, size)
+    :position => size > mark.text_end
+    :session | :multipart => false
+  }
+}
+
+// In a wrapped body, a last CR is the wrapper's, and a cut boundary is a line of the record. One
+// dash passes for the start of a name.
+fn Sample.is_usable_when_wrapped_at(self, mark: Landmark, size: Int) -> Bool {
+  if mark.part.kind is :address | :position and @is_whole_at(mark, size) { return true }
+  mark.part.kind is :position and (size - mark.text_end - @newline.size) is 0 | 1
+}
 
 fn check_each_cut(sample: Sample) {
   for size in 0..=sample.text.size {
@@ -125,9 +154,9 @@ fn check_each_cut(sample: Sample) {
       found = call.parts.filter(part => part.ids.has(id.text))
       expect (size, found.size) == (size, captured.size)
       for index, mark in captured {
-        is_usable = mark.part.kind is :record and sample.is_whole_at(mark, size)
+        is_usable = sample.is_usable_at(mark, size)
         content = found[index].content
-        expect (size, content == whole_record()) == (size, is_usable)
+        expect (size, content == whole_record(mark.part.kind)) == (size, is_usable)
         expect is_usable or content is :flawed(_)
       }
     }
@@ -135,7 +164,7 @@ fn check_each_cut(sample: Sample) {
 }
 
 test "a second part's identifier is found as soon as it's captured" {
-  first = Part { kind: :record, id: (:first, :usual), ends: 0 }
+  first = Part { kind: each(Kind.address, :position), id: (:first, :usual), ends: 0 }
   second = Part { kind: each(Kind.all), id: (:first, each(Spelling.all)), ends: 0 }
   check_each_cut(Sample.of([first, second], each("\r\n", "\n")))
 }
@@ -151,12 +180,14 @@ test "a body that was cut and then wrapped gives no half record" (parts: Parts, 
   before = "{request_line}\nContent-Type: multipart/mixed; boundary=w\r\n\r\n--w\r\n"
   for size in request_line.size + 1..=sample.text.size {
     call = calls.parse(concat([before, sample.text[request_line.size + 1..size], "\n--w--\n"]))
-    whole =
-      sample.landmarks.filter(mark => mark.part.kind is :record and sample.is_whole_at(mark, size))
+    usable = sample.landmarks.filter(mark => sample.is_usable_when_wrapped_at(mark, size))
     locations = call.parts.map(part => part.content).filter(content => content is :location(_))
-    expect (size, locations) == (size, whole.map(_ => whole_record()))
+    expect (size, locations) == (size, usable.map(mark => whole_record(mark.part.kind)))
 
     // The reason has to warn of any part that was lost with the cut.
     expect call.condition != :whole or call.parts.all(part => part.content != :flawed(:cut_short))
+    if usable.any(mark => not sample.is_whole_at(mark, size)) {
+      expect call.condition == :cut_short
+    }
   }
 }
