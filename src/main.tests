@@ -224,6 +224,35 @@ test "a comparison lists the changed calls, and exits with 4 if one is worse" wi
   })
 }
 
+test "a comparison shows that a boundary moved the calls that were cut short" with scenarios {
+  older = table_of("regional", [west, east, regional])
+  newer = table_of("regional", [
+    west.replace("-122", "-121.8"),
+    east.replace(east_area, area(-121.8, 45.1, -121, 46)),
+    regional,
+  ])
+  ending = "\r\n--outer--\r\n"
+  calls = [
+    call_at("trunk-12", 45.2, -122.8).trim_suffix(ending),
+    call_at("trunk-12", 45.5, -121.9).trim_suffix(ending),
+    call_at("trunk-12", 45.05, -121.5).trim_suffix(ending) + "--ou",
+    call_at("trunk-12", 45.5, -121.95).trim_suffix("5\r\n{ending}"),
+  ]
+  cut = "the message was cut short"
+  moved = "location\tlatitude 45.5, longitude -121.9 is inside its area; {cut}"
+  with_change(older, newer, calls, () => {
+    expect run_command("--since old.json new.json calls") == CommandResult {
+      exit_code: 4,
+      stdout: "2.sip\tcall-2\tmoved\teast\t{moved}\twest\t{moved}\n"
+        + "3.sip\tcall-3\tworse\t"
+        + "east\tlocation\tlatitude 45.05, longitude -121.5 is inside its area; {cut}\t"
+        + "east\torigin\tlatitude 45.05, longitude -121.5 is in no area; "
+        + "routed by origin trunk-12; {cut}\n",
+      stderr: "4 calls: 1 worse, 0 overlap, 0 better, 1 moved, 2 unchanged\n",
+    }
+  })
+}
+
 test "a rename only lists the calls whose tie it changes" with scenarios {
   coast = west.replace(`"west"`, `"coast", "formerly": "west"`)
   calls = [
@@ -474,6 +503,7 @@ test "a comparison agrees with a plain model of the two reports" (older: Draft, 
     with scenarios {
   calls = [0.5, 1, 2, 2.5, 4].map(longitude => call_at("trunk-1", 1, longitude)) + [
     call_at("trunk-9", 1, 3),
+    call_at("trunk-1", 1, 1.5).trim_suffix("ter--\r\n"),
     call_from("trunk-1", "town: Alder"),
     call_from("trunk-\t9", "town: Alder"),
     "",
@@ -499,7 +529,7 @@ test "a comparison agrees with a plain model of the two reports" (older: Draft, 
     expected = CommandResult {
       exit_code: if kinds.has("worse") or kinds.has("overlap") { 4 } else { 0 },
       stdout: lines,
-      stderr: "9 calls: {counts.join(", ")}\n",
+      stderr: "10 calls: {counts.join(", ")}\n",
     }
 
     expect run_command("--since old.json new.json calls") == expected
