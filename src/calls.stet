@@ -187,9 +187,11 @@ const limits = mime.Limits { max_parts: 10_000 + 1 }
 
 fn read_body(message: Message) -> (List<BodyPart>, Condition) {
   entity = mime_entity(message)
-  (root, problems) = mime.parse(without_cut_field_name(entity), limits)
+  parsed = without_cut_field_name(entity)
+  (root, problems) = mime.parse(parsed, limits)
+  tail = Tail { last_line: entity[last_line_start(entity)..], unparsed: entity[parsed.size..] }
   var parts = List<BodyPart>()
-  collect_parts(entity, root, :capture_end, edit parts)
+  collect_parts(root, :capture_end, tail, edit parts)
   (parts, condition_of(message, parts, problems, multiparts.has_false_boundary(entity, root)))
 }
 
@@ -244,34 +246,29 @@ fn condition_of(
 // What follows a part. A boundary is `cut` if the capture ends in the start of its line.
 type Ending = own_boundary | outer_boundary | cut_own_boundary | cut_outer_boundary | capture_end
 
+// The end of the capture: what follows its last line feed, and what the parser wasn't given.
+type Tail { last_line: [u8], unparsed: [u8] }
+
 // Nested multiparts are searched too. An attached message isn't, since its parts are its own.
-fn collect_parts(
-  entity: [u8],
-  parent: mime.Part,
-  parent_ending: Ending,
-  edit found: List<BodyPart>,
-) {
+fn collect_parts(parent: mime.Part, parent_ending: Ending, tail: Tail, edit found: List<BodyPart>) {
   if not parent.is_multipart { return }
   for part in parent.parts {
     is_cut_short = part.end == parent.end
-    ending = if is_cut_short { cut_ending(entity, parent, parent_ending) } else { :own_boundary }
+    ending = if is_cut_short { cut_ending(parent, parent_ending, tail) } else { :own_boundary }
     found.push(BodyPart {
       ids: content_ids(part),
-      content: read_content(entity, part, ending),
+      content: read_content(part, ending, tail),
       is_cut_short,
     })
 
-    collect_parts(entity, part, ending, edit found)
+    collect_parts(part, ending, tail, edit found)
   }
 }
 
 // The ending of a part that runs to the end of its multipart, `parent`.
-fn cut_ending(entity: [u8], parent: mime.Part, parent_ending: Ending) -> Ending {
+fn cut_ending(parent: mime.Part, parent_ending: Ending, tail: Tail) -> Ending {
   if parent_ending is :own_boundary | :outer_boundary { return :outer_boundary }
-  if multiparts.starts_boundary_line(entity[last_line_start(entity)..], parent) {
-    return :cut_own_boundary
-  }
-
+  if multiparts.starts_boundary_line(tail.last_line, parent) { return :cut_own_boundary }
   if parent_ending is :capture_end { :capture_end } else { :cut_outer_boundary }
 }
 
@@ -299,11 +296,11 @@ fn without_open_comment(value: [u8]) -> [u8] {
   if opened.first() is some(at) { value.first_items(at) } else { value }
 }
 
-fn read_content(entity: [u8], part: mime.Part, ending: Ending) -> Content {
+fn read_content(part: mime.Part, ending: Ending, tail: Tail) -> Content {
   if ending is :own_boundary { return read_record(part) }
 
   // Whatever else is wrong with a part that was cut short, the cut may be to blame.
-  position = read_cut_position(entity, part, ending) else return :flawed(:cut_short)
+  position = read_cut_position(part, ending, tail) else return :flawed(:cut_short)
   :location(:position(position))
 }
 
@@ -315,16 +312,14 @@ fn read_record(part: mime.Part) -> Content {
   :location(location)
 }
 
-fn read_cut_position(entity: [u8], part: mime.Part, ending: Ending) -> Position? {
+fn read_cut_position(part: mime.Part, ending: Ending, tail: Tail) -> Position? {
   if part.headers.content_type() != records.content_type { return none }
 
   // It's parsed again, since the first pass may have lost its last line or kept a cut boundary.
-  captured = match ending {
-    :own_boundary | :outer_boundary => entity[part.start..part.end]
-    :cut_own_boundary | :cut_outer_boundary => without_boundary_line(entity[part.start..])
-    :capture_end => entity[part.start..]
-  }
-
+  unparsed = if ending is :outer_boundary { [] } else { tail.unparsed }
+  bytes = concat([part.headers.raw, part.body, unparsed])
+  has_cut_boundary = ending is :cut_own_boundary | :cut_outer_boundary
+  captured = if has_cut_boundary { without_boundary_line(bytes) } else { bytes[..] }
   (record, problems) = mime.parse(captured.trim_partial_char(), limits)
   if not problems.is_empty() { return none }
   text = record.text_strict() catch _ { return none }
