@@ -33,7 +33,15 @@ pub data Call {
   condition: Condition,
 }
 
+spec fn gives_no_cut_address(part: BodyPart) -> Bool {
+  not part.is_cut_short or part.content is :location(:position(_)) | :flawed(:cut_short)
+}
+
 pub fn parse(capture: [u8]) -> Call {
+  // A part that was cut short gives a position or says that it was cut. Its message isn't whole.
+  claim result.parts.all(part => gives_no_cut_address(part))
+  claim if result.parts.any(part => part.is_cut_short) { result.condition is not :whole }
+
   message = split_message(capture)
   headers = mime.Headers.parse(message.header)
   geolocations = values_of(headers, "geolocation")
@@ -251,6 +259,10 @@ type Tail { last_line: [u8], unparsed: [u8] }
 
 // Nested multiparts are searched too. An attached message isn't, since its parts are its own.
 fn collect_parts(parent: mime.Part, parent_ending: Ending, tail: Tail, edit found: List<BodyPart>) {
+  claim if (old found).all(part => gives_no_cut_address(part)) {
+    found.all(part => gives_no_cut_address(part))
+  }
+
   if not parent.is_multipart { return }
   for part in parent.parts {
     is_cut_short = part.end == parent.end
