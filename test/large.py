@@ -51,8 +51,11 @@ os.mkdir("calls")
 expected = []
 for index in range(CALLS):
     fields, point = random_call()
+    text = message(fields, "a=x\r\n" * 4_000_000 if index == 0 else "")
+    if index % 5 == 1 and fields.startswith("latitude"):
+        text = text[: -len("--b--\r\n")] + ["", "-", "--b-"][index % 3]  # It lacks its boundary.
     with open(f"calls/{index:07}", "w") as file:
-        file.write(message(fields, "a=x\r\n" * 4_000_000 if index == 0 else ""))
+        file.write(text)
     expected.append([f"{index:07}", "-", point, "location"])
 
 points = [answering_point(x, y) for x in range(SIDE) for y in range(SIDE)]
