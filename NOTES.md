@@ -47,7 +47,7 @@
   - The lines are those of the decoded text. A cut that leaves the transfer encoding damaged leaves
     the record unusable.
   - A last line that's cut in its name is skipped. One that's cut in its value can still repeat a
-    field.
+    field. One that begins with `--` isn't taken for a cut name.
   - If the capture ends in the start of the record's own boundary line, all of the record is there,
     so its text needs no last line ending.
   - The line ending before an outer multipart's boundary line, or before the start of one that can't

@@ -98,10 +98,22 @@ is 1200, `12,14` and `12,1400` are 12, and `100,102` is 100. The limit is that a
 separate two houses: `12,140` is always read as 12140, and a number of 100,000 or more has to be
 written without one.
 
-A call is routed by its location if the reference names exactly one part, that part is a whole and
-valid record, and an area contains the location. Otherwise it goes to the answering point that lists
-its `Origin`, or failing that to the table's default. So does a malformed message, such as one with
-a line like `--part x`, which begins with the boundary but isn't one, and could hide a second part.
+A call is routed by its location if the reference names exactly one part, that part is a valid
+record, and an area contains the location. Otherwise it goes to the answering point that lists its
+`Origin`, or failing that to the table's default. So does a malformed message, such as one with a
+line like `--part x`, which begins with the boundary but isn't one, and could hide a second part.
+
+A record with no boundary line after it was cut short. It's still used if it has a valid latitude
+and longitude, and **both of their lines have ended**. The start of a boundary line at the very end
+of the capture, such as `-`, `--pa` or `--part-`, isn't part of the record. The reason is the usual
+one, and ends with `the message was cut short`. These cut records aren't used:
+
+- One that stops inside a coordinate's line, since `longitude: -122` may be the start of `-122.8`.
+  That's why [example/calls/6-cut.sip](example/calls/6-cut.sip) goes by its origin.
+- One with only an address, one coordinate, an invalid position, a repeated field or any other flaw.
+
+The line ending is the only sign that a coordinate is whole. So don't let an editor or a script add
+one to the end of a capture, or half a number will pass for a whole one.
 
 A quoted request line can't be told from the start of a second message. So a sound call that quotes
 a whole INVITE line, as a message/sipfrag part may, is routed by its origin, and the run exits
@@ -146,6 +158,8 @@ Proved, about a call as it was read:
   by saying so. Finding the parts and their identifiers is only tested.
 - A usable location that some area contains is routed to such an area, and a tie goes to the first
   name. No call is routed by its location to an area that doesn't contain it.
+- A part that was seen to be cut short never gives an address, and its message is never taken for a
+  whole one. That its position has lost no digits is only tested.
 - The order of the answering points in the table, once it's read, never changes where a call goes.
 
 Proved, about the areas as they were read:
@@ -200,9 +214,10 @@ Only tested:
 
 - Reading the headers, the body parts and the records, and noticing that a part was cut short or may
   be hidden. Generated messages, with nested parts and many spellings of Content-ID, are cut at
-  every byte, to check that each captured identifier is found and that no half record is used.
-  The cut bodies are also wrapped in whole ones. Another message is damaged at random, to check that
-  it doesn't stop the run.
+  every byte, to check that each captured identifier is found, that an address is used just when its
+  record is whole, and that a position is used just when its lines have ended. The cut bodies are
+  also wrapped in whole ones. Another message is damaged at random, to check that it doesn't stop
+  the run.
 - Noticing a line that begins with a boundary but isn't one, such as `--part x`. Such lines are put
   before, in and after the parts of generated multiparts, whose boundaries begin with each other.
 - That identifiers and origins are compared byte for byte, and that a second message is noticed.
