@@ -1,0 +1,103 @@
+# Reviews
+
+## 2027-01-07, of 0ee10bb
+
+I ran the built program on about 130 odd messages (identifiers, nesting, charsets, encodings and
+each limit), on 11 messages cut at every byte from the record on, and on 100,000 damaged at random.
+I tried links, pipes, odd file names, deep folders and a full disk. On 200 random pairs of tables,
+the reports, comparisons and totals agreed with a model of my own. Nothing panicked, every file got
+its one line, and the given cases pass.
+
+Unless it says otherwise, a case below is README.md's sample call, from trunk-12, with another
+record, and the table is example/table.json. Lines end in CR LF.
+
+### Bugs, worst first
+
+**1. A cut address is used as a whole one if a message that isn't an INVITE follows it.** The record
+is `town: Alder`, `street: Terminal Way`. The capture loses everything after the town's line, and
+the file goes on with the call's next message, which has the same boundary:
+
+    town: Alder
+    UPDATE sip:psap@net SIP/2.0
+    Call-ID: call-1
+    Content-Type: multipart/mixed; boundary=part
+
+    --part
+    Content-Type: application/sdp
+
+    v=0
+    --part--
+
+- Right: east, by origin, as without the UPDATE, since no call is routed on half a record (rule 5).
+  README.md also gives exit code 1 for a file that held several messages.
+- It gave: `west location Alder is listed by town`, with no warning, and exit code 0. The caller is
+  in the airport's area.
+- A whole call followed by a `MESSAGE` request with another Call-ID and boundary also exits with 0,
+  and nothing mentions the second. NOTES.md only names INVITE as the sign of a second message.
+
+**2. A no-break space before a house number sends the call to the wrong answering point.** The
+record is `town: Alder`, `street: Mill Road`, and `number:` followed by U+00A0 and `120`.
+
+- Right: east, by house number, as with a plain space. The same character is taken for a space
+  before the town, before the street and after a `#`.
+- It gave: `west location  120 Mill Road, Alder is listed by town`. The reason shows the number, so
+  nothing looks lost. U+3000 does the same.
+- Likewise, `street`, U+00A0, `: Terminal Way` goes to west and not the airport, and a no-break
+  space before or after a coordinate sends the call by its origin.
+
+**3. A whole position is dropped if the capture ends in certain field names.** The capture ends with
+`latitude: 45.2`, `longitude: -122.8`, both ended, and then `caller na`, from `caller name: Jo`.
+
+- Right: west, by location. NOTES.md says that a last line that's cut in its name is skipped, and
+  the whole record is accepted. Ending in `caller_na` or `caller name:` does give west.
+- It gave: `east origin the part named by reference <loc@caller> was cut short`. So do the endings
+  `hö`, `geo/` and an indented `  f`.
+
+**4. A whole position is dropped at one cut in a nested boundary line.** The outer boundary is
+`part`, and the record is in an inner multipart whose boundary is `part-2`. The capture ends with
+`latitude: 45.2`, `longitude: -122.8`, both ended, and then `--part`.
+
+- Right: west, by location. That's the start of the record's own boundary line, which the ticket and
+  NOTES.md say isn't part of the record. Ending in `--par` or `--part-` does give west. NOTES.md
+  also says that a capture that ends in `--part` ends in a boundary, so its two rules meet here.
+- It gave: `east origin the part named by reference <loc@caller> was cut short`.
+
+**5. An area with many holes makes a run take minutes.** The table has a county of 2,000 corners,
+and 400 towns of 500 corners each inside it. The batch is 300,000 calls spread over the county.
+
+- Right: seconds. It takes 7.5 s if the towns just overlap the county, and README.md gives 8 s for a
+  table with more corners.
+- It took 109 s once the towns were cut out of the county as holes, which is how to draw them.
+
+### For the owner to decide
+
+README.md or NOTES.md allows each of these, but each could hurt. I saw them all. These give a wrong
+or doubtful answering point "by location":
+
+- **Bytes lost inside a message aren't noticed,** since Content-Length is ignored. With `.8` gone
+  from `-122.8`, and a Content-Length that shows it, the call goes to east with no warning.
+- **A line ending added to a cut capture passes half a number.** `longitude: -122` and a line feed
+  goes to east, though the reason says that it was cut. A cut inner multipart does the same if its
+  wrapper is also cut, within the line ending or the dashes of the outer boundary.
+- **A cut can hide a second part with the same identifier.** The first is then used, and the reason
+  only says that the message was cut short.
+- **An address that isn't understood goes to the town's entry, with no warning.** That's so for
+  `Mill Rd`, `No. 120`, `１２０`, `12,140`, `street: 120 Mill Road` and a misspelled `stret:`.
+- **A polygon drawn across the 180th meridian** takes a call at longitude 0, and loses one at 179.5.
+- **A hole that shares an edge with the outline** leaves that edge in the area.
+
+These send a call by its origin, though its location is there to read:
+
+- **A capture that ends in `longitude: -122.8`, with no line ending.** This departs from the ticket,
+  and is the first open question in NOTES.md. I'd keep it, since digits may have been lost.
+- **A cut after both coordinates that damages the encoding,** as at many bytes of a base64 or UTF-16
+  record. So does a cut between a later nested multipart's Content-Type and its first boundary.
+- **A line before the INVITE line, such as a capture tool's timestamp,** or a quoted INVITE line.
+  The reason says that the file holds more messages, which it doesn't.
+- **A line such as `--partial fix` in a text part,** when the boundary is `part`.
+- **A Latin-1 town in a record that names no charset,** even beside a valid position.
+- **A record that is the whole body,** or one that only the second `cid:` reference names.
+- **A position in no area,** even if the record's address is listed.
+- **A sliver between neighbors.** One has the edge `[0,0]` to `[3,1]`, and the other adds the corner
+  `[1.5,0.5000001]`. Longitude 1.4999999, latitude 0.5 is in no area, despite rule 4.
+- **A second outline that's nested too deep** and borders the first. The table is accepted.
