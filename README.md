@@ -157,31 +157,34 @@ Proved, about a call as it was read:
   several, the call goes to its origin's answering point, or else the default, and the reason begins
   by saying so. Finding the parts and their identifiers is only tested.
 - A usable location that some area contains is routed to such an area, and a tie goes to the first
-  name. No call is routed by its location to an area that doesn't contain it.
+  name. No call is routed by its location to an area that doesn't contain it. Which areas count as
+  tied is only tested.
 - A part that was seen to be cut short never gives an address, and its message is never taken for a
-  whole one. That its position has lost no digits is only tested.
+  whole one. That the reason says so, and that a position has lost no digits, are only tested.
 - The order of the answering points in the table, once it's read, never changes where a call goes.
 
-Proved, about the areas as they were read:
+Proved, about the polygons as they were read, with their corners rounded. Telling the inside of one
+outline or hole from its outside is only tested, and these rules rest on it:
 
 - An area contains just what its polygons and its address entries do. A position on the 180th
   meridian goes to the same area whether its longitude is 180 or -180.
-- A position inside a hole is outside that polygon. Any other is on its boundary just when it's on
-  an edge of the outline, or is inside the outline and on an edge of a hole. It's inside just when
-  it's inside the outline and outside every hole. Telling the inside of one ring from its outside is
-  only tested.
+- A polygon contains what's inside or on its outline, except what's inside a hole. Its boundary is
+  what it contains of the edges of its outline and its holes.
 - A position on an outline goes to some area, unless it's inside one of that polygon's holes. An
   edge gives the same answer from either end, so neighbors may draw it in opposite directions.
-- A town, a street or a range of numbers covers just its own addresses, and adding one loses no
-  other. Ignoring case and reading a house number are only tested.
-- Two ways of writing a town or a street that have the same words match the same entries and the
-  same addresses, however they're spaced. Splitting a name into words is only tested.
+- In a table that is accepted, every hole has a corner inside its outline, or an edge that meets the
+  outline. That every such hole is accepted is only tested.
+
+Proved, about the rest of the table as it was read:
+
+- An entry covers just the addresses that match its town, and its street and numbers if it has them.
+  Adding an entry loses no other. How the words of a town or a street are spaced never changes what
+  matches. The rest of matching is only tested: splitting a name into words, ignoring case, keeping
+  different names apart and reading a house number.
 - In a table that is accepted, no two answering points have one name, and the default and every
   origin lead to one of them. No `formerly` is one of those names, or is given twice.
 - Two tables with the same areas, origins and default give each call the same decision, whatever
   their former names. That `formerly` doesn't change how the rest is read is only tested.
-- Every hole in such a table has a corner inside its outline, or an edge that meets the outline.
-  That every such hole is accepted is only tested, as is telling the inside from the outside.
 
 Proved, about the report of a run that exits with 0 or 1:
 
@@ -202,10 +205,10 @@ Proved, about a comparison that exits with 0, 1 or 4:
 - The kind is the first that fits, and renamed answering points are matched as described above. The
   exit code is 4 just when a call is `worse` or `overlap`. Telling whether a location is in an
   overlap is only tested.
-- As the totals are counted, each is the number of calls that it stands for. For each answering
-  point, before minus lost plus gained is after, and before and after each add up to the batch.
-  Listing the answering points that have no calls, and sorting and printing the totals, are only
-  tested.
+- For `--totals`, only the adding up is proved. Each call that's counted is counted once, so an
+  answering point's before minus lost plus gained is its after. The rest is only tested: that the
+  whole batch is counted, that a call that moved is taken from the right answering point, and that
+  every answering point is listed, sorted and printed.
 
 The program's own indexes and arithmetic are also proved not to fail. That leaves out its libraries,
 and running out of memory.
@@ -231,3 +234,5 @@ Only tested:
   plain model that works from their two reports.
 
 By hand, 300,000 calls against 400 areas of 2,000 corners each took about 8 seconds.
+
+[REVIEWS.md](REVIEWS.md) has the bugs that a review found in what's only tested.
