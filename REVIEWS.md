@@ -101,3 +101,106 @@ These send a call by its origin, though its location is there to read:
 - **A sliver between neighbors.** One has the edge `[0,0]` to `[3,1]`, and the other adds the corner
   `[1.5,0.5000001]`. Longitude 1.4999999, latitude 0.5 is in no area, despite rule 4.
 - **A second outline that's nested too deep** and borders the first. The table is accepted.
+
+## 2027-01-07, of af21fd0
+
+The code is the same as in the review above, so its five bugs are still open. I looked where it
+didn't: cuts in the call's own header, areas made of several polygons, other alphabets, other shapes
+of large table, repeated options, and a batch that changes during the run. I also tried about 220
+odd messages, 15 very large ones, and 141,000 cuts of nested messages in quoted-printable, base64,
+uuencode and plain text. None of those cuts gave a wrong location, and nothing panicked. Files that
+were renamed into place during a run each got their one line.
+
+The sample call and the table are as above.
+
+### Bugs, worst first
+
+**1. A call that's cut in its header is routed by the next caller's location or origin.** The file
+has these lines of call-1, and then another caller's message, which begins in mid-line:
+
+    INVITE urn:service:sos SIP/2.0
+    Call-ID: call-1
+    Origin: trunk-12
+    Via: SIP/2.0/UDP gwMESSAGE urn:service:sos SIP/2.0
+    Call-ID: call-2
+    Origin: trunk-1
+
+The rest is the sample call, from its `Geolocation` on.
+
+- Right: east, by origin, as when the file ends at `gw`. Nothing of call-1's gives a location.
+  README.md also gives exit code 1 for a file that held several messages.
+- It gave: `call-1 west location latitude 45.2, longitude -122.8 is inside its area`, with no
+  warning, and exit code 0. That's call-2's position.
+- Unlike bug 1 above, this also goes wrong when the second message is an INVITE, and is noticed. Cut
+  call-1 after its Call-ID's line, and follow it with the whole of call-2, from trunk-1. Call-1 has
+  no origin, so it should go to regional, by default. It gave `call-1 west origin`, and `routed by
+  origin trunk-1; the file holds more messages, which weren't routed`, with exit code 1.
+
+**2. A Turkish street in another case silently goes to the wrong answering point.** Add
+`{"town": "Alder", "street": "Işık Sokak"}` to the airport's addresses. The record is `town: Alder`,
+`street: IŞIK SOKAK`, which is that name in capitals.
+
+- Right: airport, by street. NOTES.md says that towns and streets ignore case, with no exception.
+- It gave: `west location IŞIK SOKAK, Alder is listed by town`. So does `ışık sokak`. Likewise,
+  `İZMİR` is in no area when the table lists `İzmir`.
+
+**3. An overlap is missed where an area's own polygons meet.** In the old table, east is two
+rectangles from latitude 45 to 46: one from longitude -123 to -122.5, and one from -122.5 to -122.
+The new table gives west a copy of both. The call is at latitude 45.2, longitude -122.5, which is
+over 20 km inside both areas.
+
+- Right: `overlap`, and exit code 4. That's what it gives if the same areas are each drawn as one
+  rectangle.
+- It gave: `1 unchanged` and exit code 0, so a script would let the change through. The new table's
+  report says `is on the boundary shared with west`, and the old one's says `is on the boundary of
+  its area`. Only calls exactly on the seam are affected.
+
+**4. A detailed border, or many small polygons, makes a run take minutes.** Neither table has a
+hole, and both have fewer corners than README.md's table that takes 8 s. The batch is 300,000 calls
+spread evenly over one square degree.
+
+- Right: seconds, as in the second figure of each pair.
+- Two areas divide the square, along a wavy border of 100,000 corners. A report took 52 s and a
+  comparison 105 s. With 2,000 corners, they took 6 s and 8 s.
+- 400 areas are each made of 225 small squares, as if from census blocks. A report took 85 s. With
+  the same areas as one square each, it took 8 s.
+
+### For the owner to decide
+
+I saw each of these, and none is in the list above. These can let a table change pass unchecked:
+
+- **A batch with no calls in it passes a comparison.** An empty folder gives `0 calls` and exit
+  code 0. A gzipped or UTF-16 capture goes to the default, and doesn't raise the exit code either.
+- **If `--since` is given twice, the last one counts,** even if the first names no file.
+
+These give a wrong or doubtful answering point "by location":
+
+- **A range of house numbers doesn't beat a wider one.** An entry for 120 to 120 ties with another
+  area's 1 to 999, and the first name wins, though README.md says that the narrowest entry does.
+- **A street that looks the same goes to the town's entry.** That's so for `St John’s Road` against
+  `St John's Road`, for `RUE EMILE` against `Rue Émile`, and for an unseen soft hyphen.
+- **An attached message's record is taken for the call's own** if the attachment is the last part
+  and has the same boundary. With another boundary, the reference rightly names nothing.
+- **A missing line ending before a boundary joins two parts.** If an address record and a position
+  record have the same Content-ID, and `--part` is joined to the first one's last line, the position
+  is used with no warning.
+- **If the blank line before a record is lost, and the record has one of its own,** the lines above
+  that are dropped. `street: Terminal Way`, a blank line and `town: Alder` goes to west.
+
+These make a call fall back, though its location or origin is there to read:
+
+- **An identifier with parentheses can't be named.** `<cid:loc(2)@caller>` doesn't find
+  `<loc(2)@caller>`, since `(2)` is taken for a comment in just one of them.
+- **A NUL or Ctrl-Z straight after `--part--`** loses the last part's record, as "cut short". So do
+  NULs that pad a capture that was cut after both coordinates.
+- **More doubtful polygons are accepted without a warning:** a ring that crosses itself, one that's
+  traced twice, an outline that's repeated as its own hole, and an island that's listed as a second
+  hole. Each leaves out ground that was meant to be in the area.
+- **An origin in the table that ends in a no-break space** is accepted, so the real origin's calls
+  go to the default.
+
+And two that concern the report:
+
+- **A second call that's cut in its request line isn't mentioned,** and the exit code is 0.
+- **A Call-ID that begins with `"` is printed as it is.** A reader that honors quotes, such as
+  Python's csv, then takes the lines after it for part of that cell.
