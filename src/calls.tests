@@ -190,7 +190,7 @@ test "free text changes nothing, unless it ends with a whole request line" {
       usual().replace("v=0", "v=0\r\ns={text}"),
     )
   )
-  if words is [_, :invite, :request_uri, :version] {
+  if words is [_, _, :request_uri, :version] {
     expect call == Call { ..usual_call(), condition: :several_messages }
   } else {
     expect call == usual_call()
@@ -207,4 +207,44 @@ test "a second message is noticed wherever the first was cut after its request l
   // One that begins a line counts even if its URI is wrong.
   expect parse(usual() + usual().replace("urn:service:sos", each("911", "a b", ""))).condition
     == :several_messages
+}
+
+test "a status line needs a code of three digits" {
+  text = each("SIP/2.0", "SIP/2.0 20 OK", "SIP/2.0 2027", "SIP/2.0 OK 200", "SIP/2.0/UDP 100")
+  expect parse(usual().replace("v=0", "v=0\r\n{each("", "s=")}{text}")) == usual_call()
+}
+
+test "a request line needs a URI, unless its method is in capitals and begins the line" {
+  text = each("We tested SIP/2.0", "NOT SIP/2.0", "s=BYE 911 SIP/2.0", "s=at 10:30 SIP/2.0")
+  expect parse(usual().replace("v=0", "v=0\r\n{text}")) == usual_call()
+
+  request_line = each("OPTIONS * SIP/2.0", "MESSAGE 911 SIP/2.0", "> BYE tel:911 SIP/2.0")
+  expect parse(usual().replace("v=0", "v=0\r\n{request_line}")).condition == :several_messages
+}
+
+test "what's left of a message isn't taken for a timestamp" {
+  left = each(
+    "INVITE sip:5551234@net",
+    "SIP/2.0 200 OK 2027",
+    "Via: SIP/2.0/UDP gw:5060",
+    "CSeq: 314159",
+    "v=0",
+    "10:00:00\r\nSubject: help",
+  )
+  call = parse("{left}\r\n{usual()}")
+  expect (call.id, call.origin, call.condition) == (none, none, :several_messages)
+}
+
+test "only the call's own closing boundary ends its body" {
+  inner = multipart(each("inner", "outer"), [record("loc@caller", alder)])
+  unclosed = each(
+    invite([inner]).trim_suffix("--outer--\r\n"),
+    invite([]).trim_suffix("--outer--\r\n"),
+    invite([]).replace(multipart("outer", []), session),
+  )
+  answer = "SIP/2.0 200 OK\r\n\r\n"
+  expect parse(unclosed + answer).condition == :several_messages
+
+  closed = each(invite([]), invite([multipart("inner", []).trim_suffix("--inner--\r\n")]))
+  expect parse(closed + answer) == parse(closed)
 }
