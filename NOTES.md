@@ -26,6 +26,7 @@
 12. In a comparison's totals, each answering point's before minus lost plus gained is its after.
     Before and after each add up to the batch.
 13. `formerly` never changes where a call goes.
+14. A call is never routed by the location or origin of a message that's seen to follow it.
 
 ## Other rules that a user would notice
 - Content identifiers and origins are compared byte for byte, so case counts. A reference's percent
@@ -68,9 +69,18 @@
     checked, so its message is treated the same way.
 - A line of the call's header that begins with `--` isn't a field.
 - A file that doesn't begin with an INVITE line is still routed, and the reason says so.
-- One file is one call, so a retransmission in a second file gets a second line. A file with an
-  INVITE request line after its first line, even a quoted one, holds a second message. It gets one
-  decision, by origin, and the run exits with 1.
+- One file is one call, so a retransmission in a second file gets a second line.
+- A call that another message follows is read as if the capture ended inside the line where that one
+  begins. So a field that the line continues is left out, and later parts aren't counted.
+  - A request line ends in `SIP/2.0`, in either case. Before that come any method and a URI, which
+    begins with a letter and has a colon inside it. If the method is in capitals and begins the
+    line, any words will do for the URI.
+  - A status line has `SIP/2.0`, in either case, and then a word of exactly three digits.
+  - In the call's first line, one counts only if the line begins with `INVITE` and a space.
+  - One that's joined to the closing boundary counts, since that's then not a boundary line.
+- A timestamp is a file's first line, if an INVITE line is next and it has at least four digits. It
+  can't have `INVITE` in it, or be a request line, a status line or a header field other than
+  `Date`, `Time` or `Timestamp`.
 - A folder that can't be listed stops the run, with no report, since its calls can't be counted.
 - Hidden files in the batch count as calls, and so do those in hidden folders. Links and pipes in it
   aren't read, and go to the default.

@@ -115,9 +115,28 @@ one, and ends with `the message was cut short`. These cut records aren't used:
 The line ending is the only sign that a coordinate is whole. So don't let an editor or a script add
 one to the end of a capture, or half a number will pass for a whole one.
 
-A quoted request line can't be told from the start of a second message. So a sound call that quotes
-a whole INVITE line, as a message/sipfrag part may, is routed by its origin, and the run exits
-with 1.
+### A second message in a file
+
+A request line of any method, such as `UPDATE sip:psap@net SIP/2.0`, or a status line, such as
+`SIP/2.0 183 Session Progress`, begins a second message, even in mid-line. The call falls back, the
+reason says that the file holds more messages, and the run exits with 1. The call's Call-ID, origin
+and reference come only from the lines before that one, so if it has no origin there, it goes to the
+default.
+
+After the closing boundary of the call's body, only an INVITE line counts. So a whole call that's
+followed by its `200 OK` and `ACK` still goes by location. The rule has these limits:
+
+- A quoted line can't be told from a real one. So a sound call falls back if it quotes one, as a
+  message/sipfrag part may, or has free text that looks like one, such as
+  `Subject: try sip:desk@net SIP/2.0`.
+- A call whose body isn't multipart has no closing boundary, so even its `200 OK` counts.
+- After the closing boundary, any other message goes unmentioned, even if it's another caller's. If
+  it has parts with the call's boundary, the call is malformed, and goes by its origin.
+- A message isn't noticed if its own first line is lost or cut. Nor is one that begins in the file's
+  first line, unless `INVITE` and a space begin that line.
+- If just a one-line timestamp comes before the INVITE line, the call keeps its Call-ID and goes by
+  its origin. The reason says that the file holds more messages, and the run exits with 1. After any
+  other lines, the INVITE is a second message.
 
 ## The table
 
@@ -153,9 +172,10 @@ These doubtful polygons are accepted without a warning, so check for them yourse
 Proved, about a call as it was read:
 
 - Among the body parts that were found, a location is used only if the reference names exactly one,
-  the message wasn't seen to be malformed, and it's that part's location. If it names none or
-  several, the call goes to its origin's answering point, or else the default, and the reason begins
-  by saying so. Finding the parts and their identifiers is only tested.
+  the message wasn't seen to be malformed or to have another after it, and it's that part's
+  location. If it names none or several, the call goes to its origin's answering point, or else the
+  default, and the reason begins by saying so. Finding the parts and their identifiers is only
+  tested.
 - A usable location that some area contains is routed to such an area, and a tie goes to the first
   name. No call is routed by its location to an area that doesn't contain it. Which areas count as
   tied is only tested.
@@ -223,7 +243,9 @@ Only tested:
   the run.
 - Noticing a line that begins with a boundary but isn't one, such as `--part x`. Such lines are put
   before, in and after the parts of generated multiparts, whose boundaries begin with each other.
-- That identifiers and origins are compared byte for byte, and that a second message is noticed.
+- That identifiers and origins are compared byte for byte.
+- That a second message is noticed, and gives the call no Call-ID, origin, reference or part.
+  Generated calls are cut at every byte, and followed by each kind of message.
 - That the table is read as it was written, and that the narrowest address entry wins. Decisions are
   compared with a plain model on generated tables.
 - Whether a position is inside one ring, and which holes are accepted. Each is compared with an

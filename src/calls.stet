@@ -4,6 +4,7 @@ import extra/mime
 import ./geometry { Position }
 import ./multiparts
 import ./records { Flaw, Location }
+import ./start_lines
 
 // The first cid: reference in the Geolocation headers. It's `unusable` if those headers have no
 // cid: reference, or the first one can't be decoded.
@@ -42,44 +43,65 @@ pub fn parse(capture: [u8]) -> Call {
   claim result.parts.all(part => gives_no_cut_address(part))
   claim if result.parts.any(part => part.is_cut_short) { result.condition is not :whole }
 
-  message = split_message(capture)
+  file = capture.trim_start()
+  before_next = cut_at_next_message(file)
+  has_several = before_next is not none or start_lines.after_timestamp(file) is not none
+  message = split_message(before_next else file)
   headers = mime.Headers.parse(message.header)
   geolocations = values_of(headers, "geolocation")
   uris = geolocations.flat_map(value => bracketed_uris(value))
   (parts, condition) = read_body(message)
   Call {
-    is_invite: is_invite_line(message.first_line),
+    is_invite: start_lines.is_invite(message.first_line),
     id: header_text(headers, "call-id"),
     origin: header_text(headers, "origin"),
     reference: if geolocations.is_empty() { :missing } else { first_reference(uris) },
     has_several_references: uris.size > 1,
     parts,
-    condition,
+    condition: if has_several { :several_messages } else { condition },
   }
 }
 
-// `body` is none if the capture ends before the header does.
-type Message {
-  first_line: [u8],
-  header: List<u8>,
-  has_stray_line: Bool,
-  after_first_line: [u8],
-  body: [u8]?,
+// If another message follows the call, returns the capture as if it were cut in the line where that
+// one begins. So the header leaves out that line, and any field that it continues.
+fn cut_at_next_message(capture: [u8]) -> [u8]? {
+  // The call may be cut in its own request line, so the search begins after its method.
+  call = start_lines.after_timestamp(capture) else capture
+  rest = call.strip_prefix("INVITE ") else call[call.find_or_end('\n')..]
+  from = capture.size - rest.size
+  own = try cut_in_line(capture, from, start_lines.is_start_line)
+  if has_closed_body(own) { cut_in_line(capture, from, start_lines.is_invite) } else { own }
 }
+
+// Cuts the capture just before the line feed of the first wanted line, looking from `from` on.
+fn cut_in_line(capture: [u8], from: Size, is_wanted: fn([u8]) -> Bool) -> [u8]? {
+  var start: Int = from
+  while start < capture.size {
+    end = start + capture[start..].find_or_end('\n')
+    if is_wanted(capture[start..end]) { return capture[..end] }
+    start = end + 1
+  }
+
+  none
+}
+
+// Whether the message's own multipart has its closing boundary.
+fn has_closed_body(capture: [u8]) -> Bool {
+  entity = mime_entity(split_message(capture))
+  (root, problems) = mime.parse(entity, limits)
+  has_no_boundary = root.parts.is_empty() and problems.has(:boundary_not_found)
+  root.is_multipart and not has_no_boundary and not problems.has(:missing_final_boundary)
+}
+
+// `body` is none if the capture ends before the header does.
+type Message { first_line: [u8], header: List<u8>, has_stray_line: Bool, body: [u8]? }
 
 // The header keeps only whole lines that belong to a field. Otherwise a cut could turn the origin
 // trunk-12 into trunk-1, and a stray line could join the origin's value or hide it.
 fn split_message(capture: [u8]) -> Message {
-  (first_line, after_first_line) = capture.trim_start().cut('\n')
-  var message = Message {
-    first_line,
-    header: [],
-    has_stray_line: false,
-    after_first_line: after_first_line else [],
-    body: none,
-  }
-
-  var rest = if starts_field(first_line) { capture.trim_start() } else { message.after_first_line }
+  (first_line, after_first_line) = capture.cut('\n')
+  var message = Message { first_line, header: [], has_stray_line: false, body: none }
+  var rest = if starts_field(first_line) { capture } else { after_first_line else [] }
   var is_in_field = false, field_at = 0
   while rest.cut('\n') is (line, some(after)) {
     rest = after
@@ -119,19 +141,6 @@ fn with_long_name(line: [u8]) -> List<u8> {
     else => line
   }
 }
-
-// It may have other text in front, such as the end of a message that was cut short. Then it needs a
-// URI, so that free text such as a Subject isn't taken for one.
-fn is_invite_line(line: [u8]) -> Bool {
-  if not line.trim_end().last_items(sip_version.size).equals_no_case_ascii(sip_version) {
-    return false
-  }
-
-  line.starts_with("INVITE ")
-    or (line.words().list() is [.., method, uri, _] and method.ends_with("INVITE") and uri.has(':'))
-}
-
-const sip_version = "SIP/2.0"
 
 // The bytes as they were sent. `Headers.get_all` would convert some by the body's charset.
 fn values_of(headers: mime.Headers, name: Str) -> List<List<u8>> {
@@ -216,7 +225,8 @@ fn mime_entity(message: Message) -> List<u8> {
 fn without_cut_field_name(body: [u8]) -> [u8] {
   last_line_at = last_line_start(body)
   last_line = body[last_line_at..].trim_end()
-  is_cut_name = last_line.all(byte => name_bytes.has(byte)) and not last_line.starts_with("--")
+  is_cut_name =
+    last_line.all(byte => start_lines.token_bytes.has(byte)) and not last_line.starts_with("--")
   if is_cut_name { body[..last_line_at] } else { body }
 }
 
@@ -224,19 +234,12 @@ fn last_line_start(bytes: [u8]) -> Int {
   if bytes.find_last('\n') is some(at) { at + 1 } else { 0 }
 }
 
-// What SIP allows in a field's name (RFC 3261).
-const name_bytes = ascii_set_where(c => c.is_letter() or c.is_digit() or "-.!%*_+`'~".has(c))
-
 fn condition_of(
   message: Message,
   parts: [BodyPart],
   problems: [mime.RecoverableError],
   has_false_boundary: Bool,
 ) -> Condition {
-  if message.after_first_line.split('\n').any(line => is_invite_line(line)) {
-    return :several_messages
-  }
-
   // If the blank line was lost, the stray line is a boundary, and the first part is hidden.
   if message.has_stray_line { return :malformed(:stray_line) }
   if message.body is none { return :cut_short }

@@ -184,14 +184,17 @@ table word_text(word: Word) -> Str {
 test "free text changes nothing, unless it ends with a whole request line" {
   words = [each(Word.all), each(Word.all), each(Word.all), each(Word.all)]
   text = words.map(word => word_text(word)).join(" ")
-  call = parse(
-    each(
-      usual().replace("Origin:", "Subject: {text}\r\nOrigin:"),
-      usual().replace("v=0", "v=0\r\ns={text}"),
-    )
-  )
+  is_in_header = each(true, false)
+  (from, to) = if is_in_header {
+    ("Origin:", "Subject: {text}\r\nOrigin:")
+  } else {
+    ("v=0", "v=0\r\ns={text}")
+  }
+
+  call = parse(usual().replace(from, to))
   if words is [_, _, :request_uri, :version] {
-    expect call == Call { ..usual_call(), condition: :several_messages }
+    (before, _) = usual().cut_text(from)
+    expect call == Call { ..parse(before), condition: :several_messages }
   } else {
     expect call == usual_call()
   }
