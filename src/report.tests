@@ -384,3 +384,23 @@ test "a call with a timestamp on the line before it keeps its origin" {
   expect row("{timestamp}\r\n{located(in_west)}").line()
     == "{fell_back_for_more}; the first line isn't an INVITE; {has_more}"
 }
+
+test "a no-break space beside a record's name or value loses nothing" {
+  (fields, routed) = each(
+    ("street: Mill Road\nnumber:\u{a0}120", "east: 120 Mill Road, Alder is listed by house number"),
+    (
+      "street: Mill Road\nnumber: \u{3000}#120\u{a0}",
+      "east: #120 Mill Road, Alder is listed by house number",
+    ),
+    ("street\u{a0}: Terminal Way", "airport: Terminal Way, Alder is listed by street"),
+    (
+      "latitude:\u{a0}45.2\nlongitude: -122.8\u{a0}",
+      "west: latitude 45.2, longitude -122.8 is inside its area",
+    ),
+    (
+      "street\u{a0}: Terminal Way\nstreet: Mill Road",
+      "east: the part named by reference <loc@caller> gives a field twice; routed by origin trunk-12",
+    ),
+  )
+  expect route_address("town: Alder\n{fields}") == routed
+}
