@@ -404,3 +404,49 @@ test "a no-break space beside a record's name or value loses nothing" {
   )
   expect route_address("town: Alder\n{fields}") == routed
 }
+
+// White space for each side of a field's name, and each side of its value.
+type Padding = [Gap?; 4]
+
+fn padded_line(name: Str, value: Str?, padding: Padding) -> Text {
+  gaps = padding.map(gap => if gap is some(kinds) { spaced(" ", kinds) } else { "" })
+  start = "{gaps[0]}{name}{gaps[1]}"
+  if value is some(text) { "{start}:{gaps[2]}{text}{gaps[3]}" } else { start }
+}
+
+fn padded_record(fields: Str, paddings: [Padding]) -> Text {
+  var lines = List<Text>()
+  for at, line in fields.lines() {
+    (name, value) = line.cut(':')
+    lines.push(padded_line(name, value, paddings[at]))
+  }
+
+  lines.join("\r\n")
+}
+
+test "white space around names and values never changes a call's line" (paddings: [Padding; 3]) {
+  for fields in [
+    "town:Alder\nstreet:Mill Road\nnumber:120",
+    "town:Alder\nstreet:Terminal Way\nnumber:",
+    "town:Cedar\n\nfloor:2",
+    "town:Alder\ntown:Birch",
+    "latitude:45.2\nlongitude:-122.8\ntown:Birch",
+    "latitude:45.2\nlongitude:-122.8\ntow",
+    "latitude:45.2\nlongitude:-122.8\nlatitude:",
+  ] {
+    padded = padded_record(fields, paddings)
+    expect row(located(padded)) == row(located(fields))
+    expect row(cut_after(padded)) == row(cut_after(fields))
+    expect row(wrapped_after(padded)) == row(wrapped_after(fields))
+  }
+}
+
+test "every kind of white space is ignored in every place" {
+  space = each(white_space.char_list())
+  fields = "_town_:_Alder_\r\n_\r\n_street_:_Mill Road_\r\n_number_:_120_"
+  expect route_address(fields.replace("_", "{space}"))
+    == "east: 120 Mill Road, Alder is listed by house number"
+
+  cut = "_latitude_:_45.2_\r\n_longitude_:_-122.8_\r\n_latitude_:_\r\n_tow_"
+  expect row(cut_after(cut.replace("_", "{space}"))).line() == cut_in_west
+}
