@@ -27,6 +27,7 @@
     Before and after each add up to the batch.
 13. `formerly` never changes where a call goes.
 14. A call is never routed by the location or origin of a message that's seen to follow it.
+15. White space around a record's names and values never changes where a call goes.
 
 ## Other rules that a user would notice
 - Content identifiers and origins are compared byte for byte, so case counts. A reference's percent
@@ -47,8 +48,8 @@
   this, a CR just before the cut ends a line, since no digit can follow it.
   - The lines are those of the decoded text. A cut that leaves the transfer encoding damaged leaves
     the record unusable.
-  - A last line that's cut in its name is skipped. One that's cut in its value can still repeat a
-    field. One that begins with `--` isn't taken for a cut name.
+  - A last line that's cut in its name is skipped, with any white space around it. One that's cut in
+    its value can still repeat a field. One that begins with `--` isn't taken for a cut name.
   - If the capture ends in the start of the record's own boundary line, all of the record is there,
     so its text needs no last line ending.
   - The line ending before an outer multipart's boundary line, or before the start of one that can't

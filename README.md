@@ -90,7 +90,8 @@ whatever its kind.
     --part--
 
 A location record has `latitude` and `longitude` in degrees, or a `town` with an optional `street`
-and `number`.
+and `number`. Any Unicode white space around a field's name or value, such as a no-break space, is
+ignored, and left out of the reason.
 
 A house number is its leading digits, so `12B` is 12. One `#` in front is skipped, with any white
 space after it. One or two digits, a comma and exactly three more digits are one number. So `1,200B`
@@ -244,6 +245,7 @@ Only tested:
 - Noticing a line that begins with a boundary but isn't one, such as `--part x`. Such lines are put
   before, in and after the parts of generated multiparts, whose boundaries begin with each other.
 - That identifiers and origins are compared byte for byte.
+- That white space around a record's names and values changes nothing, in whole and cut records.
 - That a second message is noticed, and gives the call no Call-ID, origin, reference or part.
   Generated calls are cut at every byte, and followed by each kind of message.
 - That the table is read as it was written, and that the narrowest address entry wins. Decisions are

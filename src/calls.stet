@@ -1,5 +1,6 @@
 // Reads a captured call setup message. Any bytes give a Call, which holds whatever could be read.
 import system
+import unicode
 import extra/mime
 import ./geometry { Position }
 import ./multiparts
@@ -224,10 +225,11 @@ fn mime_entity(message: Message) -> List<u8> {
 // other last line is kept, since it may be a boundary or the rest of a folded Content-ID.
 fn without_cut_field_name(body: [u8]) -> [u8] {
   last_line_at = last_line_start(body)
-  last_line = body[last_line_at..].trim_end()
-  is_cut_name =
-    last_line.all(byte => start_lines.token_bytes.has(byte)) and not last_line.starts_with("--")
-  if is_cut_name { body[..last_line_at] } else { body }
+  if is_cut_name(body[last_line_at..].trim_end()) { body[..last_line_at] } else { body }
+}
+
+fn is_cut_name(line: [u8]) -> Bool {
+  line.all(byte => start_lines.token_bytes.has(byte)) and not line.starts_with("--")
 }
 
 fn last_line_start(bytes: [u8]) -> Int {
@@ -339,7 +341,13 @@ fn read_cut_position(part: mime.Part, ending: Ending, tail: Tail) -> Position? {
   if not problems.is_empty() { return none }
   text = record.text_strict() catch _ { return none }
   if ending is :cut_own_boundary { return records.position_in(text) }  // None of it was lost.
-  records.position_before_cut(text.first_bytes(without_cut_field_name(text).size))
+  records.position_before_cut(without_cut_record_name(text))
+}
+
+// A record has no folded lines, so unlike a header's name, this one may have white space in front.
+fn without_cut_record_name(text: Str) -> Str {
+  last_line = text.cut_last('\n').1 else text
+  if is_cut_name(unicode.trim(last_line)) { text.trim_suffix(last_line) } else { text }
 }
 
 // The line ending before a boundary belongs to it, so it doesn't show that a part's line had ended.

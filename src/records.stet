@@ -1,4 +1,5 @@
 // The network's location record, which is a `name: value` on each line.
+import unicode
 import ./addresses { Address }
 import ./geometry { Position }
 
@@ -58,10 +59,10 @@ fn read_fields(text: Str) -> Map<Field, Text> {
   for line in text.lines() {
     if line.is_blank() { continue }
     (name, some(value)) = line.cut(':') else fail Flaw.bad_line
-    field = Field.from_name(name.trim().lower_ascii()) else continue
+    field = Field.from_name(unicode.trim(name).lower_ascii()) else continue
     if value.is_blank() { continue }
     if fields.has(field) { fail Flaw.repeated_field }
-    fields[field] = value.trim()
+    fields[field] = unicode.trim(value)
   }
 
   fields
