@@ -450,3 +450,17 @@ test "every kind of white space is ignored in every place" {
   cut = "_latitude_:_45.2_\r\n_longitude_:_-122.8_\r\n_latitude_:_\r\n_tow_"
   expect row(cut_after(cut.replace("_", "{space}"))).line() == cut_in_west
 }
+
+test "a Turkish name matches in capitals" {
+  table_text = example
+    .replace(`{"town": "Alder"}`, `{"town": "Alder"}, {"town": "İzmir"}`)
+    .replace(`"Terminal Way"}`, `"Terminal Way"}, {"town": "Alder", "street": "Işık Sokak"}`)
+  street = each("IŞIK SOKAK", "ışık sokak")
+  expect route_address("town: Alder\nstreet: {street}", table_text)
+    == "airport: {street}, Alder is listed by street"
+
+  town = each("İZMİR", "izmir", "I\u{307}zmir")
+  expect route_address("town: {town}", table_text) == "west: {town} is listed by town"
+  expect route_address("town: Alder\nstreet: Isik Sokak", table_text)
+    == "west: Isik Sokak, Alder is listed by town"
+}
