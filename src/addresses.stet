@@ -171,3 +171,34 @@ test "nothing but one # is skipped" {
   expect number_in(each("##120", "# #120", "No. 120", "B#120", "-120", "+120", "#+120", "#"))
     is none
 }
+
+fn matches(listed: Str, given: Str) -> Bool {
+  var set = AddressSet()
+  set.add_street(listed, listed)
+  set.find(Address(given, given)) == :street
+}
+
+test "every letter matches itself in each case, and with its accents typed apart" {
+  for code in 0..0x2_0000 {
+    letter = Char.of(u32(code)) else continue
+    if not unicode.is_upper(letter) and not unicode.is_lower(letter) { continue }
+    name = "a{letter}b"
+    for other in [unicode.upper(name), unicode.lower(name), unicode.lower_simple(name)] {
+      expect (name, matches(name, other), matches(name, unicode.nfd(other))) == (name, true, true)
+    }
+  }
+}
+
+// Each way of writing the letter, including with a separate dot.
+const i_spellings: List<Text> = ["I", "i", "İ", "ı", "I\u{307}", "i\u{307}"]
+
+test "the four letters are one, whatever accent follows them" {
+  accent = each("", "\u{301}", "\u{307}", "\u{323}", "\u{328}\u{301}", "\u{301}\u{307}")
+  (listed, given) = (each(i_spellings), each(i_spellings))
+  expect matches("{listed}{accent}ş{given}k", "{given}{accent}Ş{listed}K")
+}
+
+test "other letters and accents still tell names apart" {
+  (listed, given) = each(("i", "í"), ("İ", "î"), ("ı", "l"), ("ış", "is"), ("iż", "iz"), ("ė", "e"))
+  expect not matches(listed, given)
+}
