@@ -98,6 +98,7 @@
 - Towns and streets ignore case. Any run of Unicode's white space in one, such as tabs and no-break
   spaces, counts as one space, in records and in the table. The reason shows the address as the
   caller wrote it. `MillRoad` and `Mill Rd` aren't `Mill Road`, so the town's entry takes them.
+- A dot that's typed as a separate accent on `I`, `i`, `İ` or `ı` is ignored. Other accents count.
 - A tie goes to the name that sorts first, so renaming an answering point can move these calls.
   Names sort by their bytes, so capitals come before lower case.
 - A table with an unknown field, a repeated name or a repeated origin is refused. Overlaps aren't,

@@ -99,6 +99,10 @@ is 1200, `12,14` and `12,1400` are 12, and `100,102` is 100. The limit is that a
 separate two houses: `12,140` is always read as 12140, and a number of 100,000 or more has to be
 written without one.
 
+Towns and streets ignore case, in records and in the table. So that Turkish names do too, `I`, `i`,
+`İ` and `ı` count as one letter. Names that differ only in these letters, such as `Kır` and `Kir`,
+can't be told apart.
+
 A call is routed by its location if the reference names exactly one part, that part is a valid
 record, and an area contains the location. Otherwise it goes to the answering point that lists its
 `Origin`, or failing that to the table's default. So does a malformed message, such as one with a

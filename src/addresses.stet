@@ -18,7 +18,25 @@ pub fn Address.new(town: Str, street: Str = "", number: Str = "") -> Address {
 }
 
 // Any run of white space counts as one space.
-fn place_key(name: Str) -> Text { unicode.name_key(unicode.words(name).join(" ")) }
+fn place_key(name: Str) -> Text {
+  with_plain_i(unicode.name_key(unicode.words(name).join(" ")))
+}
+
+// Turkish pairs İ with i and I with ı, so all four count as one letter. In a key, İ has become an i
+// and a separate dot, which may come after another accent.
+fn with_plain_i(key: Str) -> Text {
+  if key.is_ascii() { return key }
+
+  var plain = "", is_on_i = false
+  for char in unicode.nfd(key.replace("ı", "i")).chars {
+    if unicode.category(char) is not :nonspacing_mark { is_on_i = char == 'i' }
+    if not (is_on_i and char == dot_above) { plain.push_char(char) }
+  }
+
+  plain
+}
+
+const dot_above: Char = '\u{307}'
 
 // 12B is 12, #120 is 120 and 1,200 is 1200. But 12,14 and 100,102 list houses, so the first counts.
 fn read_house_number(text: Str) -> HouseNumber? {
