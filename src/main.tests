@@ -540,3 +540,26 @@ test "a comparison agrees with a plain model of the two reports" (older: Draft, 
       == CommandResult { ..expected, stdout: model_totals(listed, trips) }
   })
 }
+
+test "a comparison over no calls doesn't pass, though a report of none does" with scenarios {
+  with_change(table_of("west", [west]), table_of("east", [east]), [], () => {
+    folder = each("calls", "calls/a/.b")
+    main_host().edit_disk(disk => { disk.folders[folder] = true })
+    totals = each("", "--totals ")
+    expect run_command("--since old.json {totals}new.json calls")
+      == CommandResult { exit_code: 2, stderr: "route-calls: the batch has no calls\n" }
+    expect run_command("new.json calls")
+      == CommandResult { stderr: "0 calls: 0 by location, 0 by origin, 0 by default\n" }
+
+    write_file("bad", table_of("a", []))
+    expect run_command("--since {each("old.json bad", "bad new.json")} {totals}calls")
+      == CommandResult {
+        exit_code: 2,
+        stderr: "route-calls: bad: \"default\": isn't an answering point\n",
+      }
+
+    // An empty file is still a call.
+    write_file("{folder}/.empty", "")
+    expect run_command("--since old.json {totals}new.json calls").exit_code == 0
+  })
+}
