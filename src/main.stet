@@ -71,10 +71,12 @@ spec fn printed_report() -> Bool {
   }
 }
 
+// At least one file was compared, so a table can't pass by being checked against nothing.
 spec fn printed_comparison(given: Options, exit_code: u8) -> Bool {
   any batches.route(used, _) returned routed {
     any changes.compare(older, newer, compared) returned calls {
       used.size == 2
+        and not calls.is_empty()
         and identical(older, used[0])
         and identical(newer, used[1])
         and compared == routed
