@@ -28,6 +28,7 @@
 13. `formerly` never changes where a call goes.
 14. A call is never routed by the location or origin of a message that's seen to follow it.
 15. White space around a record's names and values never changes where a call goes.
+16. A comparison that exits with 0 has checked at least one file.
 
 ## Other rules that a user would notice
 - Content identifiers and origins are compared byte for byte, so case counts. A reference's percent

@@ -18,7 +18,7 @@ reason. Totals go to standard error. Two lines of [the example's report](example
 |-|-|
 | 0 | Every call has its decision, including those that fell back. |
 | 1 | Every file has its decision, but one couldn't be read or held several messages. |
-| 2 | Nothing was routed: the arguments or a table are wrong, or the batch can't be opened or listed. |
+| 2 | Nothing was routed: the arguments or a table are wrong, the batch can't be opened or listed, or a comparison's batch has no calls. |
 | 3 | The output couldn't be written in full. |
 | 4 | A comparison was printed in full, and a call is `worse` or `overlap`. This comes before 1, whose warning is still given. |
 | 141 | The pipe that it was written to was closed, as by `head`. |
@@ -48,6 +48,9 @@ table's report, and those three of the new table's. The kind is the first of the
 Any other call is unchanged, even if its reason differs. Standard error has the count:
 
     6 calls: 1 worse, 0 overlap, 0 better, 1 moved, 4 unchanged
+
+If the batch has no files at any depth, a comparison prints nothing, says `the batch has no calls`
+on standard error and exits with 2. A refused table is reported first.
 
 An answering point in the new table is the same as the old one with its name. Only if there's none
 is it the same as the old one that its `formerly` names. The old table's own `formerly` fields match
@@ -222,6 +225,7 @@ Proved, about the report of a run that exits with 0 or 1:
 
 Proved, about a comparison that exits with 0, 1 or 4:
 
+- It has checked at least one file.
 - Each file that was listed is routed by both of the tables that the command named, from the same
   bytes, and just as their own reports would route it.
 - Without `--totals`, each changed call gets exactly one line, in order, and nothing else is printed

@@ -118,10 +118,11 @@ fn only_rows(take routed: List<List<Row>>) -> List<Row> {
 }
 
 fn run_comparison(since: cli.File, options: Options) -> u8 {
-  claim if succeeds { result == 3 or printed_comparison(options, result) }
+  claim if succeeds { result is 2 | 3 or printed_comparison(options, result) }
 
   both = [read_table(since), read_table(options.routing_table)]
   calls = changes.compare(both[0], both[1], batches.route(both, options.batch.path()))
+  if calls.is_empty() { return complain(2, "the batch has no calls") }
   print_comparison(comparison_lines(options, both[0], both[1], calls), calls)
 }
 

@@ -48,6 +48,11 @@ is_shown '[0-9]+ calls: ' err
 compare 4 --totals "$example/new-table.json" "$example/calls" > out
 is_shown '(point|move)	' out
 
+mkdir -p empty/inner
+compare 2 "$example/new-table.json" empty > out
+[ ! -s out ]
+grep -q "the batch has no calls" err
+
 # A pipe can only be read once, so both tables have to get the same bytes.
 cat "$example/calls/2-boundary.sip" | compare 0 "$example/new-table.json" /dev/stdin > out
 [ "$(cut -f 2-4,7 out)" = "$(printf 'call-2\tmoved\teast\tcoast')" ]
