@@ -464,3 +464,27 @@ test "a Turkish name matches in capitals" {
   expect route_address("town: Alder\nstreet: Isik Sokak", table_text)
     == "west: Isik Sokak, Alder is listed by town"
 }
+
+fn nested_call(depth: Int) -> Text {
+  var part = record("loc@caller", in_west)
+  for level in 1..depth { part = multipart("b{level}-", [part]) }
+  invite([part])
+}
+
+test "a reason gives the limit that a message is over" {
+  (message, problem) = each(
+    (nested_call(101), "parts are nested more than 100 deep"),
+    (invite(List.filled(10_001, "\r\n")), "it has more than 10,000 parts"),
+    (
+      invite(["Subject: {"x".repeat(1 << 20)}\r\n{session}"]),
+      "a header is longer than 1 MiB, or a boundary doesn't fit on a line",
+    ),
+    (
+      invite([multipart("b".repeat(999), [session])]),
+      "a header is longer than 1 MiB, or a boundary doesn't fit on a line",
+    ),
+  )
+  expect row(message).line()
+    == "f\tc1\teast\torigin\treference <loc@caller> names no body part; routed by origin trunk-12; "
+      + "the message is malformed: {problem}"
+}
