@@ -488,3 +488,9 @@ test "a reason gives the limit that a message is over" {
     == "f\tc1\teast\torigin\treference <loc@caller> names no body part; routed by origin trunk-12; "
       + "the message is malformed: {problem}"
 }
+
+test "no reason for a malformed message has a name from the code" {
+  condition: calls.Condition = :malformed(each(mime.RecoverableError.all))
+  [reason] = warnings(Call { ..calls.parse(located(in_west)), condition }) else panic("it has one")
+  expect (reason, reason.has('_') or reason.has('.')) == (reason, false)
+}
