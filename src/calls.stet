@@ -200,8 +200,8 @@ fn first_reference(uris: [List<u8>]) -> Reference {
   :unusable
 }
 
-// The parser counts the message itself as a part.
-const limits = mime.Limits { max_parts: 10_000 + 1 }
+// The reasons in report.stet quote these. The parser counts the message itself as a part.
+const limits = mime.Limits { max_depth: 100, max_header_bytes: 1 << 20, max_parts: 10_000 + 1 }
 
 fn read_body(message: Message) -> (List<BodyPart>, Condition) {
   entity = mime_entity(message)
