@@ -7,6 +7,9 @@
   if no digit was lost.
 - Is a record "half" if it's cut after both of those lines, as in `town: Ald`? It's taken not to be,
   since its position is whole, and that's all that the call is routed on.
+- Is a word in lower case a method? The ticket on mixed messages says "any method", and SIP allows
+  one, so it's taken to be. The cost is that `Subject: try sip:desk@net SIP/2.0` makes a sound call
+  fall back, with exit code 1. The other reading could silently route by another caller's location.
 
 ## Rules that must always hold
 1. Every call in the batch gets exactly one decision from each table, however damaged it is.

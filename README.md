@@ -137,6 +137,8 @@ followed by its `200 OK` and `ACK` still goes by location. The rule has these li
 - A quoted line can't be told from a real one. So a sound call falls back if it quotes one, as a
   message/sipfrag part may, or has free text that looks like one, such as
   `Subject: try sip:desk@net SIP/2.0`.
+- A stray space in the call's own URI, as in `INVITE urn service:sos SIP/2.0`, looks like a cut with
+  another request line after it. Nothing comes before that line, so the call goes to the default.
 - A call whose body isn't multipart has no closing boundary, so even its `200 OK` counts.
 - After the closing boundary, any other message goes unmentioned, even if it's another caller's. If
   it has parts with the call's boundary, the call is malformed, and goes by its origin.
@@ -267,4 +269,5 @@ Only tested:
 
 By hand, 300,000 calls against 400 areas of 2,000 corners each took about 8 seconds.
 
-[REVIEWS.md](REVIEWS.md) has the bugs that a review found in what's only tested.
+[REVIEWS.md](REVIEWS.md) has the bugs that reviews found in what's only tested, and says which are
+still open.

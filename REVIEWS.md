@@ -1,5 +1,9 @@
 # Reviews
 
+Each review describes the program as it was then. Since then, bugs 1 and 2 of each have been mended,
+and so has the comparison of a batch with no calls. Of the first review's bug 3, only the indented
+name has. The other findings are still open.
+
 ## 2027-01-07, of 0ee10bb
 
 I ran the built program on about 130 odd messages (identifiers, nesting, charsets, encodings and
