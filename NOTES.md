@@ -1,122 +1,122 @@
 # Notes
 
-## Open questions about the spec
-- Should a record be used if it's cut inside its latitude's or longitude's line? The ticket on
-  records that lack their boundary asks for any valid position, but `longitude: -12` may be the
-  start of `-122.8`, and rule 5 forbids routing on that. So such a call still goes by origin, even
-  if no digit was lost.
-- Is a record "half" if it's cut after both of those lines, as in `town: Ald`? It's taken not to be,
-  since its position is whole, and that's all that the call is routed on.
-- Is a word in lower case a method? The ticket on mixed messages says "any method", and SIP allows
-  one, so it's taken to be. The cost is that `Subject: try sip:desk@net SIP/2.0` makes a sound call
-  fall back, with exit code 1. The other reading could silently route by another caller's location.
-
 ## Rules that must always hold
-1. Every call in the batch gets exactly one decision from each table, however damaged it is.
-2. A location is used only if the reference names exactly one body part. If it names none, or more
-   than one, the call routes by its origin and the reason says so.
+1. Every call in the batch gets exactly one decision from each table, however damaged it is. Its
+   line carries that decision, and names an answering point that is in the table.
+2. A location is used only if the reference names exactly one body part, and no line that begins
+   with the boundary could hide a second. If it names none, or more than one, the call routes by its
+   origin and the reason says so.
 3. A call with a usable location goes to an answering point whose area contains it, if there is one.
 4. A position on a shared boundary always goes to the same answering point, whichever area is
    checked first, and never falls between the two.
 5. No call is routed on half a location record.
-6. Nothing that a caller sends can add a line or a column to the report, or to a comparison.
-7. A file's line carries that call's decision, and names an answering point that is in the table.
-8. A location is never used when a line that begins with the boundary could hide a second part.
-9. How much white space separates the words of a town or street never changes where a call goes.
-10. In an accepted table, every hole meets its outline or lies inside it.
+6. A call is never routed by the location or origin of a message that's seen to follow it.
+7. White space never changes where a call goes, whether it's around a record's names and values, or
+   is more of it between the words of a town or a street.
+8. Nothing that a caller sends can add a line or a column to the report, or to a comparison.
+9. In an accepted table, every hole meets its outline or lies inside it.
+10. `formerly` never changes where a call goes.
 11. A comparison lists exactly the changed calls, once each, with the decisions that each table's
     own report gives for the same bytes.
 12. In a comparison's totals, each answering point's before minus lost plus gained is its after.
     Before and after each add up to the batch.
-13. `formerly` never changes where a call goes.
-14. A call is never routed by the location or origin of a message that's seen to follow it.
-15. White space around a record's names and values never changes where a call goes.
-16. A comparison that exits with 0 has checked at least one file.
+13. A comparison that exits with 0 has checked at least one file.
 
 ## Other rules that a user would notice
+
+### The batch and the report
+- One file is one call, so a retransmission in a second file gets a second line. Hidden files count,
+  and so do those in hidden folders. Links and pipes in a folder aren't read, and go to the default.
+- A folder that can't be listed stops the run, with no report, since its calls can't be counted.
+- A missing Call-ID is shown as `-`, and a control character or a byte that isn't UTF-8 as U+FFFD.
+
+### A call's header
+- A file that doesn't begin with an INVITE line is still routed, and the reason says so.
+- If `Origin`, `Call-ID` or `Content-Type` is repeated, the first counts, even if it's blank. In the
+  call's own header, `i` and `c` are short names for the last two.
+- A field is left out if the capture ends inside one of its lines. A line that begins with `--`
+  isn't a field.
+- A URI in `Geolocation` is a reference only in angle brackets, and not inside a quoted parameter.
+  The first `cid:` reference decides. The others aren't tried, even if the first can't be used, and
+  the reason says that there were several.
 - Content identifiers and origins are compared byte for byte, so case counts. A reference's percent
   escapes are decoded first. A Content-ID may lack either or both of its angle brackets, and its
   comments and spaces are ignored.
-- A URI in `Geolocation` is a reference only in angle brackets, and not inside a quoted parameter.
-- The first `cid:` reference decides. The others aren't tried, even if the first can't be used, and
-  the reason says that there were several.
-- A call's origin is the trunk or cell site in its `Origin` header. If it has none that the table
-  lists, it falls back to the default.
+
+### A call's body
 - Every part counts toward "exactly one", whatever its type, including those of nested multiparts.
   The parts of an attached message don't, and a body that isn't multipart has no parts.
-- A part is whole only if a boundary line of its own multipart follows it. That line may lack its
-  line ending, so a capture that ends in `--part` ends in a boundary. Content-Length is ignored.
-- In a capture that was cut short, a whole record is used if the reference names no other captured
-  part, and the reason says that it was cut. A cut before a multipart's first boundary is malformed.
-- A record that isn't whole gives its position if the lines of both coordinates have ended. For
-  this, a CR just before the cut ends a line, since no digit can follow it.
-  - The lines are those of the decoded text. A cut that leaves the transfer encoding damaged leaves
-    the record unusable.
-  - A last line that's cut in its name is skipped, with any white space around it. One that's cut in
-    its value can still repeat a field. One that begins with `--` isn't taken for a cut name.
-  - If the capture ends in the start of the record's own boundary line, all of the record is there,
-    so its text needs no last line ending.
-  - The line ending before an outer multipart's boundary line, or before the start of one that can't
-    be the record's own, belongs to that boundary. It doesn't end a coordinate's line.
-- A Content-ID that's cut counts as far as it was captured, so `<loc@a` from `<loc@ab>` is a second
-  part for `cid:loc@a`, and `<loc@` isn't.
-- A message is malformed, and routes by origin, if a header has a line that isn't a field, a
-  multipart's boundary never appears, parts follow the closing boundary, or a part is
-  message/partial. So is one with over 10,000 parts, 100 levels of nesting or 1 MiB in one header.
-- A message is malformed, too, if a line anywhere in a multipart begins with `--` and that
-  multipart's boundary, but isn't a boundary line of that or another multipart. Any other way in
-  which it's malformed is reported instead. A last line with no line ending doesn't count.
+- A message is malformed if a header has a line that isn't a field, a multipart's boundary never
+  appears, parts follow the closing boundary, or a part is message/partial. So is one with over
+  10,000 parts, 100 levels of nesting or 1 MiB in one header.
+- It's malformed, too, if a line anywhere in a multipart begins with `--` and that multipart's
+  boundary, but isn't a boundary line of that or another multipart. Any other way in which it's
+  malformed is reported instead. A last line with no line ending doesn't count.
   - The multiparts of an attached message count. Another multipart's boundary is only a boundary
     line inside that multipart, up to its closing line.
   - A boundary line may end in up to 998 spaces or tabs, or 999 if its line ending has no CR.
   - A line ends at LF or CR LF, and not at a CR alone.
   - A boundary that's only given as `boundary*`, in a field that isn't plain ASCII, can't be
     checked, so its message is treated the same way.
-- A line of the call's header that begins with `--` isn't a field.
-- A file that doesn't begin with an INVITE line is still routed, and the reason says so.
-- One file is one call, so a retransmission in a second file gets a second line.
+
+### A capture that was cut short
+- A part is whole only if a boundary line of its own multipart follows it. That line may lack its
+  line ending, so a capture that ends in `--part` ends in a boundary. Content-Length is ignored.
+- A whole record is used if the reference names no other captured part, and the reason says that the
+  message was cut. A cut before a multipart's first boundary is malformed.
+- A Content-ID that's cut counts as far as it was captured, so `<loc@a` from `<loc@ab>` is a second
+  part for `cid:loc@a`, and `<loc@` isn't.
+- A record that isn't whole gives its position once the lines of both coordinates have ended, even
+  if it's cut in a later line, as in `town: Ald`. That isn't half a record, since the position is
+  all that the call is routed on. A cut inside a coordinate's line sends the call by its origin,
+  even if no digit was lost.
+  - The lines are those of the decoded text, and a cut that leaves the transfer encoding damaged
+    leaves the record unusable. A CR just before the cut ends a line, since no digit can follow it.
+  - A last line that's cut in its name is skipped, with any white space around it, if it could be
+    the name of a SIP field and doesn't begin with `--`. One that's cut in its value can still
+    repeat a field.
+  - If the capture ends in the start of the record's own boundary line, all of the record is there,
+    so its text needs no last line ending.
+  - The line ending before an outer multipart's boundary line, or before the start of one that can't
+    be the record's own, belongs to that boundary. It doesn't end a coordinate's line.
+
+### A second message in a file
 - A call that another message follows is read as if the capture ended inside the line where that one
   begins. So a field that the line continues is left out, and later parts aren't counted.
-  - A request line ends in `SIP/2.0`, in either case. Before that come any method and a URI, which
-    begins with a letter and has a colon inside it. If the method is in capitals and begins the
-    line, any words will do for the URI.
+  - A request line ends in `SIP/2.0`, in either case. Before that come a method and a URI, which
+    begins with a letter and has a colon inside it. Any word is a method, even in lower case. If the
+    method is in capitals and begins the line, any words will do for the URI.
   - A status line has `SIP/2.0`, in either case, and then a word of exactly three digits.
-  - In the call's first line, one counts only if the line begins with `INVITE` and a space.
   - One that's joined to the closing boundary counts, since that's then not a boundary line.
 - A timestamp is a file's first line, if an INVITE line is next and it has at least four digits. It
   can't have `INVITE` in it, or be a request line, a status line or a header field other than
   `Date`, `Time` or `Timestamp`.
-- A folder that can't be listed stops the run, with no report, since its calls can't be counted.
-- Hidden files in the batch count as calls, and so do those in hidden folders. Links and pipes in it
-  aren't read, and go to the default.
-- If `Origin`, `Call-ID` or `Content-Type` is repeated, the first counts, even if it's blank. In the
-  call's own header, `i` and `c` are short names for the last two.
-- A field of the call's header is left out if the capture ends inside one of its lines.
-- In a record, names ignore case, and blank or unknown fields are skipped. A repeated field makes the
-  record unusable.
+
+### Records and addresses
+- In a record, names ignore case, and blank or unknown fields are skipped. A repeated field makes
+  the record unusable.
 - A record with a latitude or a longitude is routed by position. Its address isn't tried, even if
   the position is invalid or in no area.
-- Coordinates are rounded to seven decimal places, which is about a centimeter. Edges are straight
-  in longitude and latitude, so an area that crosses the 180th meridian has to be split there.
-  Longitudes 180 and -180 are the same place, but a pole's longitudes aren't.
-- Towns and streets ignore case. Any run of Unicode's white space in one, such as tabs and no-break
-  spaces, counts as one space, in records and in the table. The reason shows the address as the
-  caller wrote it. `MillRoad` and `Mill Rd` aren't `Mill Road`, so the town's entry takes them.
+- Any run of Unicode's white space in a town or a street, such as tabs and no-break spaces, counts
+  as one space, in records and in the table. The reason shows the address as the caller wrote it.
+  `MillRoad` and `Mill Rd` aren't `Mill Road`, so the town's entry takes them.
 - A dot that's typed as a separate accent on `I`, `i`, `İ` or `ı` is ignored. Other accents count.
-- A tie goes to the name that sorts first, so renaming an answering point can move these calls.
-  Names sort by their bytes, so capitals come before lower case.
-- A table with an unknown field, a repeated name or a repeated origin is refused. Overlaps aren't,
-  and nor are slivers, polygons drawn across the 180th meridian or holes that share an edge.
-- Whether a hole touches its outline goes by the coordinates as written, so a hole at longitude -180
-  doesn't touch an outline at 180.
-- In the report, a missing Call-ID is `-`, and a control character or a byte that isn't UTF-8 is
-  U+FFFD.
-- A `formerly` is compared byte for byte, and one that's null is left out. If two answering points
-  have the same one, the refusal gives the later one's place.
-- A `formerly` that names nothing in the old table is ignored without a warning.
+
+### The table
+- A table with an unknown field, a repeated name or a repeated origin is refused. Overlaps aren't.
+- Names sort by their bytes, so capitals come before lower case.
+- Coordinates are rounded to seven decimal places, which is about a centimeter, and edges are
+  straight in longitude and latitude. Longitudes 180 and -180 are the same place, but a pole's
+  longitudes aren't. Whether a hole touches its outline goes by the coordinates as written, so a
+  hole at longitude -180 doesn't touch an outline at 180.
+- A `formerly` is compared byte for byte, and one that's null is left out. One that names nothing in
+  the old table is ignored without a warning. If two answering points have the same one, the refusal
+  gives the later one's place.
+
+### Comparisons
 - A call that was already in an overlap isn't `overlap`, even if it's now with other areas.
 - A file that can't be read is compared as going to each table's default, so it's `moved` if those
   are different answering points.
-- A comparison's count on standard error is worded like the report's, as in `1 call` and
-  `20,000 calls`. It's the same with `--totals`, and so is the exit code.
+- The count on standard error is worded like the report's, as in `1 call` and `20,000 calls`. It's
+  the same with `--totals`, and so is the exit code.
 - The old table is read first, so if both are refused, the message names only that one.
