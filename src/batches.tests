@@ -1,6 +1,7 @@
 // Writes generated tables as JSON, and compares each call's line with a plain model of README.md.
 import system { FakeDisk }
 import ./messages { invite, record, session }
+import ./sample_tables { named, table_json }
 
 // A square with sides of 8. Neighbors overlap, share an edge or stand apart.
 data Square { column: Column, holes: List<Hole> } where holes.size <= 3
@@ -70,19 +71,16 @@ fn Entry.json(self) -> Text {
   }
 }
 
-fn Area.json(self, name: Str) -> Text {
+fn Area.fields(self, name: Str, formerly: Str? = none) -> Text {
   polygons = @squares.map(square => square.json()).join(", ")
   entries = @entries.map(entry => entry.json()).join(", ")
-  "\{\"name\": \"{name}\", \"origins\": [\"trunk-{name}\", \"cell-{name}\"], "
-    + "\"polygons\": [{polygons}], \"addresses\": [{entries}]}"
+  "{named(name, formerly)}, \"origins\": [\"trunk-{name}\", \"cell-{name}\"], "
+    + "\"polygons\": [{polygons}], \"addresses\": [{entries}]"
 }
 
-fn table_json(areas: [Area; 3]) -> Text {
-  points = [0, 1, 2].map(index => areas[index].json(names[index])).join(", ")
-  "\{\"default\": \"Z\", \"answering_points\": [{points}]}"
+fn with_areas(areas: [Area; 3]) -> RoutingTable {
+  tables.parse(table_json("Z", [0, 1, 2].map(at => areas[at].fields(names[at]))))
 }
-
-fn table_of(areas: [Area; 3]) -> RoutingTable { tables.parse(table_json(areas)) }
 
 // Returns the answering point and how the call was routed, as the report gives them.
 fn route_call(routes: RoutingTable, fields: Str, origin: Str = "unknown") -> Text {
@@ -99,7 +97,7 @@ fn best_of(scores: [Int]) -> Text {
 }
 
 test "a position goes to the first name whose polygons contain it" (areas: [Area; 3]) {
-  routes = table_of(areas)
+  routes = with_areas(areas)
   for east in 0..=21 {
     for north in [0, 1, 2, 4, 6, 8, 9] {
       scores = areas.map(area => min(area.squares.count(square => square.has(east, north)), 1))
@@ -109,7 +107,7 @@ test "a position goes to the first name whose polygons contain it" (areas: [Area
 }
 
 test "an address goes to the first name with the narrowest entry" (areas: [Area; 3]) {
-  routes = table_of(areas)
+  routes = with_areas(areas)
   for town in Town.all {
     for street in Street.all {
       for number in 0..=5 {
@@ -125,13 +123,9 @@ test "an address goes to the first name with the narrowest entry" (areas: [Area;
 
 test "former names never change a call's line" (areas: [Area; 3]) {
   // These sort in the opposite order, so a tie that went by them would show.
-  var source = table_json(areas)
-  for (name, former) in [("Z", "z"), ("a", "trunk-b"), ("b", "A")] {
-    source =
-      source.replace("\"name\": \"{name}\"", "\"name\": \"{name}\", \"formerly\": \"{former}\"")
-  }
-
-  (plain, renamed) = (table_of(areas), tables.parse(source))
+  formers: List<Text> = ["A", "z", "trunk-b"]
+  points = [0, 1, 2].map(at => areas[at].fields(names[at], formers[at]))
+  (plain, renamed) = (with_areas(areas), tables.parse(table_json("Z", points)))
   expect renamed.former_names.size == 3
   positions = [0, 4, 6, 8, 12, 16, 21].map(east => "latitude: 4\r\nlongitude: {east}")
   for fields in positions + ["town: alder\r\nstreet: mill\r\nnumber: 1", "town: birch"] {
@@ -144,7 +138,7 @@ test "former names never change a call's line" (areas: [Area; 3]) {
 
 test "each origin of each answering point is kept, and compared exactly" {
   empty = Area { squares: [], entries: [] }
-  routes = table_of([empty, empty, empty])
+  routes = with_areas([empty, empty, empty])
   name = each(names)
   expect route_call(routes, "town: Cedar", "{each("trunk", "cell")}-{name}") == "{name} origin"
   expect route_call(routes, "town: Cedar", each("TRUNK-{name}", "trunk-{name}2", "trunk-"))
@@ -159,7 +153,7 @@ test "each hole of each polygon in the table counts" {
   ]
   holed = Area { squares: [Square { column: 0, holes }, Square { column: 3, holes }], entries: [] }
   empty = Area { squares: [], entries: [] }
-  routes = table_of([holed, empty, empty])
+  routes = with_areas([holed, empty, empty])
   west = each(0, 12)
   (east, north) = each((2, 2), (6, 2), (6, 6))
   expect route_call(routes, "latitude: {north}\r\nlongitude: {west + east}") == "Z default"
@@ -179,7 +173,7 @@ test "each file gets a row from each table"
     with Fs, Disk, FileInfo, FileControl = disk_with_calls() {
   empty = Area { squares: [], entries: [] }
   alder = Area { squares: [], entries: [:town(:alder)] }
-  both = [table_of([alder, empty, empty]), table_of([empty, empty, alder])]
+  both = [with_areas([alder, empty, empty]), with_areas([empty, empty, alder])]
   expect route(both, "calls").map(rows => rows.map(row => "{row.file} {row.point}").join(", "))
     == ["alder b, alder a", "birch Z, birch Z"]
   expect route(both, "calls/alder").map(rows => rows.map(row => row.point).join(", ")) == ["b, a"]

@@ -1,3 +1,5 @@
+import ./sample_tables { named, table_json }
+
 fn row(point: Str, routed_by: RoutedBy, is_in_overlap: Bool = false) -> Row {
   Row {
     file: "f",
@@ -39,17 +41,17 @@ test "a change is of the first kind that fits" {
 }
 
 // Reads answering points such as "a b<c", in which b was formerly c.
-fn table_of(points: Str) -> RoutingTable {
-  entries = points.words().map(point => match point.cut('<') {
-    (name, none) => `{"name": "` + name + `"}`
-    (name, some(former)) => `{"name": "` + name + `", "formerly": "` + former + `"}`
+fn with_names(shorthand: Str) -> RoutingTable {
+  points = shorthand.words().map(word => {
+    (name, former) = word.cut('<')
+    named(name, former)
   })
 
-  tables.parse(`{"default": "z", "answering_points": [{"name": "z"}, ` + entries.join(", ") + "]}")
+  tables.parse(table_json("z", [named("z")] + points))
 }
 
 fn is_moved(older: Str, newer: Str, was: Str, now: Str) -> Bool {
-  calls = compare(table_of(older), table_of(newer), [[row(was, :origin), row(now, :origin)]])
+  calls = compare(with_names(older), with_names(newer), [[row(was, :origin), row(now, :origin)]])
   calls[0].change() == :moved
 }
 

@@ -1,13 +1,16 @@
 // These tests run the real main on a simulated machine.
 import server/scenarios { CommandResult, main_host, run_command, write_file }
 import ./messages { invite, record, session }
-
-const example: [u8] = embed "../example/table.json"
+import ./sample_tables { example_json, named, one_polygon, rectangle, table_json, towns }
 
 fn alder() -> Text { invite([session, record("loc@caller", "town: Alder")]) }
 
 fn with_tool(scene: fn()) {
-  files = [("table.json", example), ("calls/b", alder().bytes), ("calls/a/empty", "".bytes)]
+  files = [
+    ("table.json", example_json.bytes),
+    ("calls/b", alder().bytes),
+    ("calls/a/empty", "".bytes),
+  ]
   scenarios.run(main, autostart: false, files: files, scene)
 }
 
@@ -73,7 +76,7 @@ test "nothing is routed without a good table and a batch" with scenarios {
     expect run_command("x calls") == missing
     expect run_command("table.json x") == missing
 
-    write_file("bad", `{"default": "a", "answering_points": []}`)
+    write_file("bad", table_json("a", []))
     expect run_command("bad calls") == CommandResult {
       exit_code: 2,
       stderr: "route-calls: bad: \"default\": isn't an answering point\n",
@@ -83,21 +86,15 @@ test "nothing is routed without a good table and a batch" with scenarios {
   })
 }
 
+const east_by_origin = `"name": "east", "origins": ["trunk-12"]`
 const west_outline = "[[-123, 45], [-122, 45], [-122, 46], [-123, 46], [-123, 45]]"
-
-// A table in which west has one polygon, with these rings.
-fn table_with(rings: [Str]) -> Text {
-  `{"default": "east", "answering_points": [{"name": "east", "origins": ["trunk-12"]}, `
-    + `{"name": "west", "polygons": [[`
-    + rings.join(", ")
-    + "]]}]}"
-}
 
 test "a table with a hole outside its outline is refused" with scenarios {
   second_outline = "[[-125, 45], [-124, 45], [-124, 46], [-125, 46], [-125, 45]]"
   hole = "[[-122.6, 45.4], [-122.4, 45.4], [-122.4, 45.6], [-122.6, 45.6], [-122.6, 45.4]]"
   with_tool(() => {
-    write_file("bad", table_with(each([west_outline, second_outline], [hole, west_outline])))
+    area = each(one_polygon([west_outline, second_outline]), one_polygon([hole, west_outline]))
+    write_file("bad", table_json("east", [east_by_origin, "{named("west")}, {area}"]))
     expect run_command("bad calls") == CommandResult {
       exit_code: 2,
       stderr: "route-calls: bad: \"answering_points[1].polygons[0][1]\": is a hole that lies "
@@ -110,7 +107,8 @@ test "a hole that only crosses or touches its outline is accepted" with scenario
   crossing = "[[-123.5, 45.4], [-121.9, 45.4], [-121.9, 45.6], [-123.5, 45.6], [-123.5, 45.4]]"
   touching = "[[-124, 46], [-123, 46], [-123, 47], [-124, 47], [-124, 46]]"
   with_tool(() => {
-    write_file("good", table_with([west_outline, crossing, touching]))
+    area = one_polygon([west_outline, crossing, touching])
+    write_file("good", table_json("east", [east_by_origin, "{named("west")}, {area}"]))
     for latitude in ["45.2", "45.5"] {
       fields = "latitude: {latitude}\r\nlongitude: -122.8"
       write_file("at/{latitude}", invite([record("loc@caller", fields)]))
@@ -123,22 +121,6 @@ test "a hole that only crosses or touches its outline is accepted" with scenario
       stderr: "2 calls: 1 by location, 1 by origin, 0 by default\n",
     }
   })
-}
-
-// A table whose answering points have these fields.
-fn table_of(default_point: Str, points: [Text]) -> Text {
-  entries = points.map(fields => "\{{fields}}").join(", ")
-  `{"default": "` + default_point + `", "answering_points": [` + entries + "]}"
-}
-
-// The field for an area that's one rectangle.
-fn area(left: F64, bottom: F64, right: F64, top: F64) -> Text {
-  `"polygons": `
-    + "[[[[{left}, {bottom}], [{right}, {bottom}], [{right}, {top}], [{left}, {top}]]]]"
-}
-
-fn towns(names: [Str]) -> Text {
-  `"addresses": [` + names.map(name => `{"town": "` + name + `"}`).join(", ") + "]"
 }
 
 fn call_from(origin: Str, fields: Str) -> Text {
@@ -162,25 +144,25 @@ fn with_change(older: Str, newer: Str, calls: [Text], scene: fn()) {
   })
 }
 
-const west_area = area(-123, 45, -122, 46)
-const east_area = area(-122, 45, -121, 46)
+const west_area = rectangle(-123, 45, -122, 46)
+const east_area = rectangle(-122, 45, -121, 46)
 const west = `"name": "west", "origins": ["trunk-1"], ` + west_area
 const east = `"name": "east", "origins": ["trunk-12"], ` + east_area
 const regional = `"name": "regional"`
 
 // West grows and loses a cell site. East shrinks, leaving a gap, and gains a town.
 fn with_moved_boundary(scene: fn()) {
-  older = table_of("regional", [
+  older = table_json("regional", [
     `"name": "west", "origins": ["trunk-1", "cell-17"], ` + "{west_area}, {towns(["Alder"])}",
     east,
     regional,
   ])
-  newer = table_of("regional", [
+  newer = table_json("regional", [
     `"name": "west", "origins": ["trunk-1"], `
-      + area(-123, 45, -121.8, 46)
+      + rectangle(-123, 45, -121.8, 46)
       + `, "addresses": [{"town": "Alder"}, {"town": "Alder", "street": "Mill Road"}]`,
     `"name": "east", "origins": ["trunk-12"], `
-      + "{area(-121.8, 45.1, -121, 46)}, {towns(["Birch"])}",
+      + "{rectangle(-121.8, 45.1, -121, 46)}, {towns(["Birch"])}",
     regional,
   ])
   calls = [
@@ -225,10 +207,10 @@ test "a comparison lists the changed calls, and exits with 4 if one is worse" wi
 }
 
 test "a comparison shows that a boundary moved the calls that were cut short" with scenarios {
-  older = table_of("regional", [west, east, regional])
-  newer = table_of("regional", [
+  older = table_json("regional", [west, east, regional])
+  newer = table_json("regional", [
     west.replace("-122", "-121.8"),
-    east.replace(east_area, area(-121.8, 45.1, -121, 46)),
+    east.replace(east_area, rectangle(-121.8, 45.1, -121, 46)),
     regional,
   ])
   ending = "\r\n--outer--\r\n"
@@ -263,7 +245,7 @@ test "a rename only lists the calls whose tie it changes" with scenarios {
   ]
   shared = "location\tlatitude 45.5, longitude -122 is on the boundary shared with"
   to_coast = "coast\t{shared} east, and the first name wins\n"
-  with_change(table_of("west", [west, east]), table_of("coast", [coast, east]), calls, () => {
+  with_change(table_json("west", [west, east]), table_json("coast", [coast, east]), calls, () => {
     expect run_command("--since old.json new.json calls") == CommandResult {
       stdout: "2.sip\tcall-2\tmoved\teast\t{shared} west, and the first name wins\t{to_coast}",
       stderr: "4 calls: 0 worse, 0 overlap, 0 better, 1 moved, 3 unchanged\n",
@@ -279,15 +261,15 @@ test "a rename only lists the calls whose tie it changes" with scenarios {
 }
 
 test "a new overlap is listed, but an old one or a shared boundary isn't one" with scenarios {
-  older = table_of("regional", [
+  older = table_json("regional", [
     "{west}, {towns(["Alder", "Cedar"])}",
     "{east}, {towns(["Birch", "Cedar"])}",
     regional,
   ])
-  newer = table_of("regional", [
+  newer = table_json("regional", [
     "{west.replace("-122", "-121.8")}, {towns(["Alder", "Cedar", "Dock"])}",
     "{east}, {towns(["Alder", "Birch", "Cedar", "Dock"])}",
-    `"name": "north", ` + area(-123, 46, -122, 47),
+    `"name": "north", ` + rectangle(-123, 46, -122, 47),
     regional,
   ])
   calls = [call_at("trunk-1", 45.5, -121.9)]
@@ -314,9 +296,9 @@ test "a new overlap is listed, but an old one or a shared boundary isn't one" wi
 }
 
 test "a file with two messages is compared, and its warning stays with code 4" with scenarios {
-  older = table_of("west", [west, `"name": "east"`])
+  older = table_json("west", [west, `"name": "east"`])
   newer =
-    table_of("east", [west.replace("trunk-1", "trunk-9"), east.replace("trunk-12", "trunk-1")])
+    table_json("east", [west.replace("trunk-1", "trunk-9"), east.replace("trunk-12", "trunk-1")])
   var calls = ["trunk-1", "trunk-9", "trunk-5"].map(origin => call_from(origin, "town: Alder"))
   calls[0] += call_from("trunk-1", "town: Alder").replace("c1", "call-9")
   several = "origin\treference <loc@caller> may name more than one body part; "
@@ -341,8 +323,8 @@ test "a file with two messages is compared, and its warning stays with code 4" w
 }
 
 test "nothing is compared without two good tables and a batch" with scenarios {
-  bad = table_of("coast", [`"name": "coast", "formerly": "east"`, `"name": "east"`])
-  with_change(table_of("west", [west, east]), bad, [alder()], () => {
+  bad = table_json("coast", [`"name": "coast", "formerly": "east"`, `"name": "east"`])
+  with_change(table_json("west", [west, east]), bad, [alder()], () => {
     expect run_command("--since {each("old.json new.json", "new.json old.json")} calls")
       == CommandResult {
         exit_code: 2,
@@ -368,7 +350,7 @@ test "totals count a call that changes its answering point, whatever its kind" w
 }
 
 test "totals have each answering point of either table, under its new name" with scenarios {
-  older = table_of("regional", [
+  older = table_json("regional", [
     `"name": "west", ` + towns(["Alder"]),
     `"name": "east", ` + towns(["Birch"]),
     `"name": "hills", ` + towns(["Cedar"]),
@@ -376,7 +358,7 @@ test "totals have each answering point of either table, under its new name" with
     `"name": "spare"`,
     regional,
   ])
-  newer = table_of("regional", [
+  newer = table_json("regional", [
     `"name": "coast", "formerly": "west", ` + towns(["Alder"]),
     `"name": "east", "formerly": "hills", ` + towns(["Birch", "Cedar"]),
     `"name": "Harbor", ` + towns(["Dock"]),
@@ -438,16 +420,15 @@ fn Draft.points(self) -> List<Point> {
 }
 
 fn Point.fields(self) -> Text {
-  var fields: List<Text> = [`"name": "` + point_names[@name] + `"`]
-  if @formerly is some(former) { fields.push(`"formerly": "` + point_names[former] + `"`) }
-  if @column is some(column) { fields.push(area(F64(column), 0, F64(column + 2), 2)) }
+  var fields: List<Text> = [named(point_names[@name], @formerly.map(at => point_names[at][..]))]
+  if @column is some(column) { fields.push(rectangle(F64(column), 0, F64(column + 2), 2)) }
   if @has_town { fields.push(towns(["Alder"])) }
   if @has_trunk { fields.push(`"origins": ["trunk-1"]`) }
   fields.join(", ")
 }
 
 fn Draft.json(self) -> Text {
-  table_of(point_names[@first.name], @points().map(point => point.fields()))
+  table_json(point_names[@first.name], @points().map(point => point.fields()))
 }
 
 // The name that an answering point of the old table goes by in a comparison.
@@ -542,7 +523,7 @@ test "a comparison agrees with a plain model of the two reports" (older: Draft, 
 }
 
 test "a comparison over no calls doesn't pass, though a report of none does" with scenarios {
-  with_change(table_of("west", [west]), table_of("east", [east]), [], () => {
+  with_change(table_json("west", [west]), table_json("east", [east]), [], () => {
     folder = each("calls", "calls/a/.b")
     main_host().edit_disk(disk => { disk.folders[folder] = true })
     totals = each("", "--totals ")
@@ -551,7 +532,7 @@ test "a comparison over no calls doesn't pass, though a report of none does" wit
     expect run_command("new.json calls")
       == CommandResult { stderr: "0 calls: 0 by location, 0 by origin, 0 by default\n" }
 
-    write_file("bad", table_of("a", []))
+    write_file("bad", table_json("a", []))
     expect run_command("--since {each("old.json bad", "bad new.json")} {totals}calls")
       == CommandResult {
         exit_code: 2,

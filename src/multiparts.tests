@@ -2,15 +2,12 @@
 import ./calls
 import ./report { Row }
 import ./routing
-import ./tables
 import ./messages { invite, multipart, record, session }
-
-const example: [u8] = embed "../example/table.json"
-const routes = tables.parse(example)
+import ./sample_tables { example_table }
 
 fn reason(message: [u8]) -> Text {
   call = calls.parse(message)
-  Row.of_call("f", call, routing.decide(routes, call)).reason
+  Row.of_call("f", call, routing.decide(example_table, call)).reason
 }
 
 const routed = "Alder is listed by town"

@@ -4,11 +4,10 @@ import extra/mime
 import ./areas { Candidate, Fit }
 import ./geometry { Position }
 import ./messages { invite, multipart, record, session }
+import ./sample_tables { example_json, example_table, table_json }
 import ./tables
 
-const example: Str = embed "../example/table.json"
-
-fn row(message: Str, table_text: Str = example) -> Row {
+fn row(message: Str, table_text: Str = example_json) -> Row {
   call = calls.parse(message)
   Row.of_call("f", call, routing.decide(tables.parse(table_text), call))
 }
@@ -37,17 +36,17 @@ test "a shared boundary is told from an overlap" {
   expect row(message).reason
     == "latitude 45.2, longitude -122 is on the boundary shared with west, and the first name wins"
 
-  wider_west = example.replace("[-122, 45], [-122, 46]", "[-121.9, 45], [-121.9, 46]")
+  wider_west = example_json.replace("[-122, 45], [-122, 46]", "[-121.9, 45], [-121.9, 46]")
   expect row(message, wider_west).reason
     == "latitude 45.2, longitude -122 is in an overlap with west, and the first name wins"
-  expect row(located("town: Alder"), example.replace("Birch", "Alder")).reason
+  expect row(located("town: Alder"), example_json.replace("Birch", "Alder")).reason
     == "Alder is in an overlap with west, and the first name wins"
 }
 
 test "a row is marked as an overlap by its areas, and not by a caller's words" {
-  two_alders = example.replace("Birch", "Alder")
+  two_alders = example_json.replace("Birch", "Alder")
   on_boundary = located("latitude: 45.2\nlongitude: -122")
-  wider_west = example.replace("[-122, 45], [-122, 46]", "[-121.9, 45], [-121.9, 46]")
+  wider_west = example_json.replace("[-122, 45], [-122, 46]", "[-121.9, 45], [-121.9, 46]")
   expect row(on_boundary, wider_west).is_in_overlap
   expect row(located("town: Alder"), two_alders).is_in_overlap
   expect not row(on_boundary).is_in_overlap
@@ -110,7 +109,7 @@ test "a damaged message still gets a line" (damage: List<(u16, u8?)>) {
   }
 
   call = calls.parse(message)
-  line = Row.of_call("f", call, routing.decide(tables.parse(example), call)).line()
+  line = Row.of_call("f", call, routing.decide(example_table, call)).line()
   expect line.split('\t').get(2) is some("west" | "east" | "airport" | "regional")
 }
 
@@ -145,7 +144,7 @@ test "a real boundary, a cut one or a mention of one hides nothing" {
 }
 
 // Returns the answering point and the reason.
-fn route_address(fields: Str, table_text: Str = example) -> Text {
+fn route_address(fields: Str, table_text: Str = example_json) -> Text {
   routed = row(located(fields), table_text)
   "{routed.point}: {routed.reason}"
 }
@@ -155,7 +154,7 @@ test "a run of white space in a town or a street counts as one space" {
     == "airport: Terminal  Way, Alder is listed by street"
   expect route_address("town: Alder\nstreet: mill\u{a0} road\nnumber: 120")
     == "east: 120 mill\u{a0} road, Alder is listed by house number"
-  expect route_address("town: Fern Hill", example.replace("Birch", "Fern  Hill"))
+  expect route_address("town: Fern Hill", example_json.replace("Birch", "Fern  Hill"))
     == "east: Fern Hill is listed by town"
 
   street = each("MillRoad", "Mill Rd")
@@ -177,12 +176,11 @@ fn spaced(name: Str, gap: Gap) -> Text {
 test "white space never moves a call, in its record or in the table" (gaps: [Gap; 4]) {
   town = `"town": ` + json.encode(spaced("Fern Hill", gaps[0]))
   street = `"street": ` + json.encode(spaced("Old Mill Road", gaps[1]))
-  points = [
-    `{"name": "town", "addresses": [{` + town + "}]}",
-    `{"name": "street", "addresses": [{` + "{town}, {street}}]}",
-    `{"name": "block", "addresses": [{` + "{town}, {street}" + `, "numbers": [1, 9]}]}`,
-  ]
-  table_text = `{"default": "town", "answering_points": [` + points.join(", ") + "]}"
+  table_text = table_json("town", [
+    `"name": "town", "addresses": [{` + town + "}]",
+    `"name": "street", "addresses": [{` + "{town}, {street}}]",
+    `"name": "block", "addresses": [{` + "{town}, {street}" + `, "numbers": [1, 9]}]`,
+  ])
 
   for (street_name, number, point) in [
     ("Old Mill Road", 9, "block"),
@@ -210,7 +208,7 @@ test "a house number may have a # in front, or a comma after its thousands" {
     ("##120", "west", "town"),
   )
   mill_road = `{"town": "Alder", "street": "Mill Road", "numbers": `
-  table_text = example
+  table_text = example_json
     .replace(`{"town": "Birch"}`, mill_road + "[1000, 1999]}")
     .replace(`"Terminal Way"}`, `"Terminal Way"}, ` + mill_road + "[1, 99]}")
   expect route_address("town: Alder\nstreet: Mill Road\nnumber: {number}", table_text)
@@ -331,7 +329,7 @@ test "a cut record's lines are those of its decoded text" {
 
 test "a cut in a character after the position doesn't lose it" {
   call = calls.parse(concat([cut_after("{in_west}\r\ntown: Z"), [0xc3]]))
-  expect Row.of_call("f", call, routing.decide(tables.parse(example), call)).line() == cut_in_west
+  expect Row.of_call("f", call, routing.decide(example_table, call)).line() == cut_in_west
 }
 
 const request_line = "INVITE urn:service:sos SIP/2.0\r\n"
@@ -452,7 +450,7 @@ test "every kind of white space is ignored in every place" {
 }
 
 test "a Turkish name matches in capitals" {
-  table_text = example
+  table_text = example_json
     .replace(`{"town": "Alder"}`, `{"town": "Alder"}, {"town": "İzmir"}`)
     .replace(`"Terminal Way"}`, `"Terminal Way"}, {"town": "Alder", "street": "Işık Sokak"}`)
   street = each("IŞIK SOKAK", "ışık sokak")

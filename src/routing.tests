@@ -1,10 +1,10 @@
 import ./tables
 import ./messages { invite, multipart, record, session }
+import ./sample_tables { example_json, example_table }
 
-const example: [u8] = embed "../example/table.json"
 const in_west = "latitude: 45.2\r\nlongitude: -122.8"
 
-fn route(message: Str) -> Decision { decide(tables.parse(example), calls.parse(message)) }
+fn route(message: Str) -> Decision { decide(example_table, calls.parse(message)) }
 
 // The test messages come from trunk-12, which belongs to east.
 fn by_origin(fallback: Fallback) -> Decision {
@@ -106,7 +106,7 @@ test "losing a blank line never makes two parts pass for one, whatever the bound
 test "a byte that isn't UTF-8 doesn't pass for another identifier" {
   message = invite([record("loc@caller", in_west)]).replace("cid:loc", "cid:%EF%BF%BD")
   call = calls.parse(message.bytes.replace("<loc", ['<', 0xff]))
-  expect decide(tables.parse(example), call) == by_origin(:names_no_part)
+  expect decide(example_table, call) == by_origin(:names_no_part)
 }
 
 // Different bytes, some of which a decoder would turn into the same character.
@@ -132,7 +132,7 @@ test "a reference names a part just when they have the same bytes" {
     .replace("-record", "-record{each(charsets)}").bytes
     .replace("loc@caller", each(copy reference.escaped.bytes, reference.bytes()))
     .replace("<ID>", concat(["<", id.bytes(), "> (", each(Oddity.plain, :invalid).bytes(), ")"]))
-  decision = decide(tables.parse(example), calls.parse(message))
+  decision = decide(example_table, calls.parse(message))
   if reference == id {
     expect decision.point == "west"
   } else {
@@ -145,7 +145,7 @@ test "an origin is the table's just when they have the same bytes" {
   message = invite([session])
     .replace("=outer", "=outer{each(charsets)}").bytes
     .replace("trunk-12", origin.bytes())
-  routes = tables.parse(example.replace("trunk-12", listed.bytes()))
+  routes = tables.parse(example_json.bytes.replace("trunk-12", listed.bytes()))
   expect decide(routes, calls.parse(message)).point
     == if listed == origin { "east" } else { "regional" }
 }

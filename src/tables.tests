@@ -1,9 +1,8 @@
 import ./addresses { Address }
-
-const example: [u8] = embed "../example/table.json"
+import ./sample_tables { example_json, named, one_polygon, table_json }
 
 test "the example table is read in full" {
-  routes = parse(example)
+  routes = parse(example_json)
   expect routes.points.map(point => point.name) == ["west", "east", "airport", "regional"]
   expect routes.default_point == "regional"
   expect routes.origins
@@ -18,8 +17,7 @@ test "the example table is read in full" {
 
 // Returns where the mistake is, in a table whose second answering point has these fields.
 fn mistake(fields: Str) -> Text {
-  first = `{"name": "a", "origins": ["t"]}`
-  _ = parse(`{"default": "a", "answering_points": [` + first + ", \{{fields}}]}") catch e {
+  _ = parse(table_json("a", [`"name": "a", "origins": ["t"]`, fields])) catch e {
     return e.path.trim_prefix("answering_points[1].")
   }
 
@@ -31,8 +29,8 @@ test "an ambiguous or misspelled table is refused, with the place" {
   expect mistake(each(`"name": "a"`, `"name": ""`, `"name": "b\tc"`, `"name": "b "`, "")) == "name"
   expect mistake(`"name": "b", "origins": ["u", "t"]`) == "origins[1]"
   expect mistake(`"name": "b", "polygon": []`) == "polygon"
-  expect parse(`{"default": "a", "answering_points": []}`) fails json.Error { path: "default", .. }
-  expect parse(example.replace(`"default"`, `"origins": [], "default"`)) fails json.Error {
+  expect parse(table_json("a", [])) fails json.Error { path: "default", .. }
+  expect parse(example_json.replace(`"default"`, `"origins": [], "default"`)) fails json.Error {
     path: "origins",
     ..,
   }
@@ -47,8 +45,7 @@ test "a former name is written as any name is" {
 test "a former name can't be a name in the table, or another's former name" {
   names: List<Text> = ["a", "b", "c"]
   formers: List<Text> = [0, 1, 2].map(_ => each("a", "b", "c", "x", "y", "z"))
-  points = [0, 1, 2].map(at => `{"name": "` + names[at] + `", "formerly": "` + formers[at] + `"}`)
-  source = `{"default": "a", "answering_points": [` + points.join(", ") + "]}"
+  source = table_json("a", [0, 1, 2].map(at => named(names[at], formers[at])))
 
   clash = [0, 1, 2].find_where(at => names.has(formers[at]) or formers[..at].has(formers[at]))
   if clash is some(at) {
@@ -100,8 +97,8 @@ fn has_point_in(hole: [(Int, Int)], outline: [(Int, Int)]) -> Bool {
 }
 
 fn polygon_mistake(rings: [List<(Int, Int)>]) -> Text {
-  texts = rings.map(ring => ring.map(((x, y)) => "[{x}, {y}]").join(", "))
-  mistake(`"name": "b", "polygons": [[[` + texts.join("], [") + "]]]")
+  texts = rings.map(ring => "[" + ring.map(((x, y)) => "[{x}, {y}]").join(", ") + "]")
+  mistake("{named("b")}, {one_polygon(texts)}")
 }
 
 test "a hole is refused just when no point on its edges is inside or on its outline" (
