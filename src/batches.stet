@@ -104,7 +104,7 @@ fn route_file(routes: [RoutingTable], folder: io.Folder, file: Str) -> List<Row>
   routes.map(one => route_capture(one, file, capture))
 }
 
-fn route_capture(routes: RoutingTable, file: Str, capture: [u8]) -> Row {
+pub fn route_capture(routes: RoutingTable, file: Str, capture: [u8]) -> Row {
   call = calls.parse(capture)
   Row.of_call(file, call, routing.decide(routes, call))
 }

@@ -1,6 +1,6 @@
 // Writes generated tables as JSON, and compares each call's line with a plain model of README.md.
 import system { FakeDisk }
-import ./messages { invite, record, session }
+import ./messages { invite, located, record }
 import ./sample_tables { named, table_json }
 
 // A square with sides of 8. Neighbors overlap, share an edge or stand apart.
@@ -84,7 +84,7 @@ fn with_areas(areas: [Area; 3]) -> RoutingTable {
 
 // Returns the answering point and how the call was routed, as the report gives them.
 fn route_call(routes: RoutingTable, fields: Str, origin: Str = "unknown") -> Text {
-  message = invite([session, record("loc@caller", fields)]).replace("trunk-12", origin)
+  message = located(fields).replace("trunk-12", origin)
   route_capture(routes, "f", message).line().split('\t').list()[2..4].join(" ")
 }
 
@@ -172,8 +172,8 @@ fn disk_with_calls() -> FakeDisk {
 test "each file gets a row from each table"
     with Fs, Disk, FileInfo, FileControl = disk_with_calls() {
   empty = Area { squares: [], entries: [] }
-  alder = Area { squares: [], entries: [:town(:alder)] }
-  both = [with_areas([alder, empty, empty]), with_areas([empty, empty, alder])]
+  with_town = Area { squares: [], entries: [:town(:alder)] }
+  both = [with_areas([with_town, empty, empty]), with_areas([empty, empty, with_town])]
   expect route(both, "calls").map(rows => rows.map(row => "{row.file} {row.point}").join(", "))
     == ["alder b, alder a", "birch Z, birch Z"]
   expect route(both, "calls/alder").map(rows => rows.map(row => row.point).join(", ")) == ["b, a"]

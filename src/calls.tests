@@ -1,23 +1,5 @@
-import ./addresses { Address }
-import ./messages { invite, multipart, record, session }
-
-const alder = "town: Alder"
-
-fn usual() -> Text { invite([session, record("loc@caller", alder)]) }
-
-fn usual_call() -> Call {
-  Call {
-    is_invite: true,
-    id: "c1",
-    origin: "trunk-12",
-    reference: :content_id("loc@caller"),
-    has_several_references: false,
-    parts: [
-      BodyPart { ids: [], content: :flawed(:not_a_record) },
-      BodyPart { ids: ["loc@caller"], content: :location(:address(Address("Alder"))) },
-    ],
-    condition: :whole,
-  }
+import ./messages {
+  alder_call, alder_message, alder_record, in_alder, invite, multipart, record, session,
 }
 
 test "a message reads the same in each way of writing it" {
@@ -35,10 +17,10 @@ test "a message reads the same in each way of writing it" {
     ("--outer--\r\n", "--outer--"),
     ("\r\ntown: Alder", "Content-Transfer-Encoding: base64\r\n\r\ndG93bjogQWxkZXI="),
   )
-  expect parse(usual().replace(from, to)) == usual_call()
+  expect parse(alder_message.replace(from, to)) == alder_call()
 }
 
-fn with_reference(value: Str) -> Call { parse(usual().replace("<cid:loc@caller>", value)) }
+fn with_reference(value: Str) -> Call { parse(alder_message.replace("<cid:loc@caller>", value)) }
 
 test "the first cid: reference is the one that counts" {
   call = with_reference(
@@ -49,12 +31,12 @@ test "the first cid: reference is the one that counts" {
   unusable =
     each("", "<https://example.org/a>", "<cid:a", "<cid:>", "<cid:%fg>", "<cid:%>, <cid:b>")
   expect with_reference(unusable).reference == :unusable
-  expect parse(usual().replace("Geolocation:", "Subject:")).reference == :missing
+  expect parse(alder_message.replace("Geolocation:", "Subject:")).reference == :missing
 }
 
 test "nested parts are found, but not those of an attached message" {
-  inner = multipart("inner", [record("a", alder)])
-  attached = "Content-Type: message/rfc822\r\n\r\n{multipart("other", [record("b", alder)])}"
+  inner = multipart("inner", [record("a", in_alder)])
+  attached = "Content-Type: message/rfc822\r\n\r\n{multipart("other", [record("b", in_alder)])}"
   call = parse(invite(["Content-ID: <c>\r\nContent-ID: <d>\r\n{inner}", attached]))
   expect call.parts.flat_map(part => part.ids) == ["c", "d", "a"]
   expect call.condition == :whole
@@ -79,61 +61,62 @@ test "a cut never changes an origin or a location" {
 }
 
 test "a body that may hide parts is marked" {
-  hidden = "--outer\r\n{record("loc@caller", alder)}\r\n--outer--\r\n"
-  expect parse(usual() + hidden).condition == :malformed(:early_final_boundary)
-  expect parse(invite(["oops\r\n{record("a", alder)}"])).condition == :malformed(:stray_line)
+  hidden = "--outer\r\n{alder_record}\r\n--outer--\r\n"
+  expect parse(alder_message + hidden).condition == :malformed(:early_final_boundary)
+  expect parse(invite(["oops\r\n{record("a", in_alder)}"])).condition == :malformed(:stray_line)
   expect parse(invite(List.filled(10_001, "\r\n"))).condition == :malformed(:too_many_parts)
-  expect parse(usual() + usual()).condition == :several_messages
-  expect parse(usual()[..usual().size - 20] + usual()).condition == :several_messages
+  expect parse(alder_message + alder_message).condition == :several_messages
+  expect parse(alder_message[..alder_message.size - 20] + alder_message).condition
+    == :several_messages
 
-  var nested = record("a", alder)
+  var nested = record("a", in_alder)
   for depth in 0..200 { nested = multipart("level{depth}x", [nested]) }
   expect parse(invite([nested])).condition == :malformed(:too_deep)
 }
 
 test "a piece of a message, or a header that is too long, may hide parts" {
   piece = "Content-Type: message/partial; id=a; number=1\r\n\r\nx"
-  expect parse(usual().replace(session, piece)).condition == :malformed(:partial_message)
+  expect parse(alder_message.replace(session, piece)).condition == :malformed(:partial_message)
 
-  padded = "Subject: {"x".repeat(1 << 20)}\r\n{record("loc@caller", alder)}"
+  padded = "Subject: {"x".repeat(1 << 20)}\r\n{alder_record}"
   expect parse(invite([padded])).condition == :malformed(:header_too_long)
 }
 
 test "a cut doesn't excuse other damage" {
-  message = invite(["oops\r\n{record("a", alder)}", session])
+  message = invite(["oops\r\n{record("a", in_alder)}", session])
   expect parse(message.trim_suffix("--outer--\r\n")).condition == :malformed(:stray_line)
 }
 
 test "a message that is just within the limits is read in full" {
-  var nested = record("a", alder)
+  var nested = record("a", in_alder)
   for depth in 0..99 { nested = multipart("level{depth}x", [nested]) }
   var many: List<Text> = List.filled(9_999, "\r\n")
-  many.push(record("a", alder))
-  padded = "Subject: {"x".repeat((1 << 20) - 100)}\r\n{record("a", alder)}"
+  many.push(record("a", in_alder))
+  padded = "Subject: {"x".repeat((1 << 20) - 100)}\r\n{record("a", in_alder)}"
   call = parse(each(invite([nested]), invite(many), invite([padded])))
   expect call.condition == :whole and call.parts[call.parts.size - 1].ids == ["a"]
 }
 
 test "a record that can't be read says why" {
-  damaged = usual().replace("\r\ntown", "Content-Transfer-Encoding: rot13\r\n\r\ntown")
+  damaged = alder_message.replace("\r\ntown", "Content-Transfer-Encoding: rot13\r\n\r\ntown")
   expect parse(damaged).parts[1].content == :flawed(:undecodable)
-  expect parse(usual().replace(alder, "town:")).parts[1].content == :flawed(:empty)
+  expect parse(alder_message.replace(in_alder, "town:")).parts[1].content == :flawed(:empty)
 }
 
 test "a stray line in the header doesn't disturb the fields around it" {
   field = each("Call-ID", "Origin", "Geolocation", "Content-Type: multi")
   stray = each("oops", "oops\r\n and more", "not a: field")
-  expect parse(usual().replace(field, "{stray}\r\n{field}"))
-    == Call { ..usual_call(), condition: :malformed(:stray_line) }
+  expect parse(alder_message.replace(field, "{stray}\r\n{field}"))
+    == Call { ..alder_call(), condition: :malformed(:stray_line) }
 }
 
 test "a capture with no request line keeps its first field" {
-  expect parse(usual().trim_prefix("INVITE urn:service:sos SIP/2.0\r\n"))
-    == Call { ..usual_call(), is_invite: false }
+  expect parse(alder_message.trim_prefix("INVITE urn:service:sos SIP/2.0\r\n"))
+    == Call { ..alder_call(), is_invite: false }
 }
 
 test "a lost blank line can't hide a second part with the same identifier" {
-  twice = invite([record("loc@caller", alder), record("loc@caller", alder)])
+  twice = invite([alder_record, alder_record])
   expect parse(twice.replace("outer\r\n\r\n", "outer\r\n")).condition == :malformed(:stray_line)
 }
 
@@ -146,15 +129,15 @@ test "the first of a repeated field counts, by its long name or its short one" {
     "Content-Type: text/plain",
     "c: text/plain",
   )
-  message = usual()
+  message = alder_message
     .replace("Call-ID:", each("Call-ID:", "I :"))
     .replace("Content-Type: multi", each("Content-Type: multi", "c: multi"))
-  expect parse(message.replace("=outer\r\n", "=outer\r\n{later}\r\n")) == usual_call()
+  expect parse(message.replace("=outer\r\n", "=outer\r\n{later}\r\n")) == alder_call()
 }
 
 test "a blank field isn't replaced by a later one" {
-  expect parse(usual().replace("Origin:", "Origin:\r\nOrigin:")).origin is none
-  expect parse(usual().replace("Call-ID:", "Call-ID: \r\n{each("Call-ID", "i")}:")).id is none
+  expect parse(alder_message.replace("Origin:", "Origin:\r\nOrigin:")).origin is none
+  expect parse(alder_message.replace("Call-ID:", "Call-ID: \r\n{each("Call-ID", "i")}:")).id is none
 }
 
 test "an origin that is cut in its second line isn't taken for a shorter one" {
@@ -168,7 +151,7 @@ test "an origin that is cut in its second line isn't taken for a shorter one" {
 
 test "a quoted parameter isn't a reference" {
   quoted = each(`"<cid:b>"`, `"\"<cid:b>"`, `"\\"`)
-  expect with_reference("<cid:loc@caller>;note={quoted}") == usual_call()
+  expect with_reference("<cid:loc@caller>;note={quoted}") == alder_call()
   expect with_reference("<tel>;note={quoted}, <cid:a>").reference == :content_id("a")
 }
 
@@ -191,38 +174,39 @@ test "free text changes nothing, unless it ends with a whole request line" {
     ("v=0", "v=0\r\ns={text}")
   }
 
-  call = parse(usual().replace(from, to))
+  call = parse(alder_message.replace(from, to))
   if words is [_, _, :request_uri, :version] {
-    (before, _) = usual().cut_text(from)
+    (before, _) = alder_message.cut_text(from)
     expect call == Call { ..parse(before), condition: :several_messages }
   } else {
-    expect call == usual_call()
+    expect call == alder_call()
   }
 }
 
 test "a second message is noticed wherever the first was cut after its request line" {
   request_line = each("INVITE urn:service:sos SIP/2.0", "INVITE  sip:911@example.org\tsip/2.0 ")
-  second = usual().replace("INVITE urn:service:sos SIP/2.0", request_line)
-  for size in "INVITE urn:service:sos SIP/2.0\r\n".size..=usual().size {
-    expect (size, parse(usual()[..size] + second).condition) == (size, :several_messages)
+  second = alder_message.replace("INVITE urn:service:sos SIP/2.0", request_line)
+  for size in "INVITE urn:service:sos SIP/2.0\r\n".size..=alder_message.size {
+    expect (size, parse(alder_message[..size] + second).condition) == (size, :several_messages)
   }
 
   // One that begins a line counts even if its URI is wrong.
-  expect parse(usual() + usual().replace("urn:service:sos", each("911", "a b", ""))).condition
-    == :several_messages
+  expect parse(
+    alder_message + alder_message.replace("urn:service:sos", each("911", "a b", ""))
+  ).condition == :several_messages
 }
 
 test "a status line needs a code of three digits" {
   text = each("SIP/2.0", "SIP/2.0 20 OK", "SIP/2.0 2027", "SIP/2.0 OK 200", "SIP/2.0/UDP 100")
-  expect parse(usual().replace("v=0", "v=0\r\n{each("", "s=")}{text}")) == usual_call()
+  expect parse(alder_message.replace("v=0", "v=0\r\n{each("", "s=")}{text}")) == alder_call()
 }
 
 test "a request line needs a URI, unless its method is in capitals and begins the line" {
   text = each("We tested SIP/2.0", "NOT SIP/2.0", "s=BYE 911 SIP/2.0", "s=at 10:30 SIP/2.0")
-  expect parse(usual().replace("v=0", "v=0\r\n{text}")) == usual_call()
+  expect parse(alder_message.replace("v=0", "v=0\r\n{text}")) == alder_call()
 
   request_line = each("OPTIONS * SIP/2.0", "MESSAGE 911 SIP/2.0", "> BYE tel:911 SIP/2.0")
-  expect parse(usual().replace("v=0", "v=0\r\n{request_line}")).condition == :several_messages
+  expect parse(alder_message.replace("v=0", "v=0\r\n{request_line}")).condition == :several_messages
 }
 
 test "what's left of a message isn't taken for a timestamp" {
@@ -234,12 +218,12 @@ test "what's left of a message isn't taken for a timestamp" {
     "v=0",
     "10:00:00\r\nSubject: help",
   )
-  call = parse("{left}\r\n{usual()}")
+  call = parse("{left}\r\n{alder_message}")
   expect (call.id, call.origin, call.condition) == (none, none, :several_messages)
 }
 
 test "only the call's own closing boundary ends its body" {
-  inner = multipart(each("inner", "outer"), [record("loc@caller", alder)])
+  inner = multipart(each("inner", "outer"), [alder_record])
   unclosed = each(
     invite([inner]).trim_suffix("--outer--\r\n"),
     invite([]).trim_suffix("--outer--\r\n"),

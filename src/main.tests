@@ -1,14 +1,12 @@
 // These tests run the real main on a simulated machine.
 import server/scenarios { CommandResult, main_host, run_command, write_file }
-import ./messages { invite, record, session }
+import ./messages { alder_message, invite, record }
 import ./sample_tables { example_json, named, one_polygon, rectangle, table_json, towns }
-
-fn alder() -> Text { invite([session, record("loc@caller", "town: Alder")]) }
 
 fn with_tool(scene: fn()) {
   files = [
     ("table.json", example_json.bytes),
-    ("calls/b", alder().bytes),
+    ("calls/b", alder_message.bytes),
     ("calls/a/empty", "".bytes),
   ]
   scenarios.run(main, autostart: false, files: files, scene)
@@ -18,7 +16,7 @@ const alder_columns = "c1\twest\tlocation\tAlder is listed by town"
 
 test "each file below the folder gets a line, in order of name" with scenarios {
   with_tool(() => {
-    write_file("calls/c\td", alder())
+    write_file("calls/c\td", alder_message)
     expect run_command("table.json calls") == CommandResult {
       stdout: "a/empty\t-\tregional\tdefault\tthere is no location reference; the call has no "
         + "origin; the first line isn't an INVITE; the message was cut short\n"
@@ -31,7 +29,7 @@ test "each file below the folder gets a line, in order of name" with scenarios {
 test "no file is left out for its name, its folder or being a copy" with scenarios {
   names = [".call", ".hidden/.deeper/c", ".hidden/c", "B", "a-b", "a/b/c/d/e.txt", "a0", "b", "b~"]
   with_tool(() => {
-    for name in names.reversed() { write_file("more/{name}", alder()) }
+    for name in names.reversed() { write_file("more/{name}", alder_message) }
     expect run_command("table.json more") == CommandResult {
       stdout: names.map(name => "{name}\t{alder_columns}\n").join(""),
       stderr: "9 calls: 9 by location, 0 by origin, 0 by default\n",
@@ -59,7 +57,7 @@ test "one call can be routed by itself" with scenarios {
 
 test "a file with two messages isn't passed off as one call" with scenarios {
   with_tool(() => {
-    write_file("two", alder() + alder())
+    write_file("two", alder_message + alder_message)
     expect run_command("table.json two") == CommandResult {
       exit_code: 1,
       stdout: "two\tc1\teast\torigin\treference <loc@caller> may name more than one body part; "
@@ -324,7 +322,7 @@ test "a file with two messages is compared, and its warning stays with code 4" w
 
 test "nothing is compared without two good tables and a batch" with scenarios {
   bad = table_json("coast", [`"name": "coast", "formerly": "east"`, `"name": "east"`])
-  with_change(table_json("west", [west, east]), bad, [alder()], () => {
+  with_change(table_json("west", [west, east]), bad, [alder_message], () => {
     expect run_command("--since {each("old.json new.json", "new.json old.json")} calls")
       == CommandResult {
         exit_code: 2,

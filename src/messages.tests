@@ -1,10 +1,19 @@
 // Builds captured messages for the other tests.
+import ./addresses { Address }
+import ./calls { BodyPart, Call }
+
+// A record's fields, for two places that the example's table gives to west.
+pub const in_west = "latitude: 45.2\r\nlongitude: -122.8"
+pub const in_alder = "town: Alder"
 
 pub const session = "Content-Type: application/sdp\r\n\r\nv=0\r\nm=audio 49170 RTP/AVP 0\r\n"
 
 pub fn record(id: Str, fields: Str) -> Text {
   "Content-Type: application/x-location-record\r\nContent-ID: <{id}>\r\n\r\n{fields}\r\n"
 }
+
+// A record that the call's reference names.
+pub const alder_record = record("loc@caller", in_alder)
 
 pub fn multipart(boundary: Str, parts: [Text]) -> Text {
   body = parts.map(part => "--{boundary}\r\n{part}\r\n").join("")
@@ -15,4 +24,25 @@ pub fn multipart(boundary: Str, parts: [Text]) -> Text {
 pub fn invite(parts: [Text]) -> Text {
   "INVITE urn:service:sos SIP/2.0\r\nCall-ID: c1\r\nOrigin: trunk-12\r\n"
     + "Geolocation: <cid:loc@caller>\r\n{multipart("outer", parts)}"
+}
+
+// A sound call whose record has these fields.
+pub fn located(fields: Str) -> Text { invite([session, record("loc@caller", fields)]) }
+
+pub const alder_message = located(in_alder)
+
+// What is read from `alder_message`.
+pub fn alder_call() -> Call {
+  Call {
+    is_invite: true,
+    id: "c1",
+    origin: "trunk-12",
+    reference: :content_id("loc@caller"),
+    has_several_references: false,
+    parts: [
+      BodyPart { ids: [], content: :flawed(:not_a_record) },
+      BodyPart { ids: ["loc@caller"], content: :location(:address(Address("Alder"))) },
+    ],
+    condition: :whole,
+  }
 }

@@ -1,21 +1,11 @@
 // Puts lines that look like boundaries into messages whose multiparts are known.
-import ./calls
-import ./report { Row }
-import ./routing
-import ./messages { invite, multipart, record, session }
-import ./sample_tables { example_table }
-
-fn reason(message: [u8]) -> Text {
-  call = calls.parse(message)
-  Row.of_call("f", call, routing.decide(example_table, call)).reason
-}
+import ./decisions { row_for }
+import ./messages { alder_record, invite, multipart, session }
 
 const routed = "Alder is listed by town"
 
 const refused = "reference <loc@caller> may name more than one body part; routed by origin "
   + "trunk-12; the message is malformed: a line begins with a boundary but isn't one"
-
-fn alder() -> Text { record("loc@caller", "town: Alder") }
 
 // Some begin with others.
 type Boundary = part | part2 | par | inner
@@ -51,7 +41,7 @@ fn Sample.of(outermost: Boundary, steps: [Step], newline: Str) -> Sample {
   sample.begin(invite([]).trim_suffix(multipart("outer", [])), outermost)
 
   // The record has no slot, since a line in it would spoil it.
-  sample.write("{sample.delimiter()}\n{alder()}{sample.delimiter()}\n{session}")
+  sample.write("{sample.delimiter()}\n{alder_record}{sample.delimiter()}\n{session}")
   has_attached = steps.any(step => step is :open_attached(_))
   for step in steps {
     next = "{sample.delimiter()}\n"
@@ -77,7 +67,7 @@ test "a line counts just inside a multipart whose boundary it begins with" (
   has_cr: Bool,
 ) {
   sample = Sample.of(outermost, steps, if has_cr { "\r\n" } else { "\n" })
-  expect reason(sample.text) == routed
+  expect row_for(sample.text).reason == routed
 
   lines = Boundary.all.flat_map(boundary => endings.map(ending => "--{boundary.name}{ending}"))
   for slot in sample.slots {
@@ -89,7 +79,8 @@ test "a line counts just inside a multipart whose boundary it begins with" (
       (before, after) = (sample.text[..slot.at], sample.text[slot.at..])
       is_false = delimiters.any(delimiter => line.starts_with(delimiter))
       message = "{before}{line}{sample.newline}{after}"
-      expect (message, reason(message)) == (message, if is_false { refused } else { routed })
+      expect (message, row_for(message).reason)
+        == (message, if is_false { refused } else { routed })
     }
   }
 }
@@ -97,23 +88,23 @@ test "a line counts just inside a multipart whose boundary it begins with" (
 // A call whose second record for the reference is behind `line`.
 fn with_second_record(line: [u8]) -> List<u8> {
   // In a header, the line may be taken for a field.
-  first = invite([alder(), each(session, "Subject: x\r\n")]).trim_suffix("\r\n--outer--\r\n")
-  concat([first, line, each("\r\n", "\n"), alder(), "--outer--\r\n"])
+  first = invite([alder_record, each(session, "Subject: x\r\n")]).trim_suffix("\r\n--outer--\r\n")
+  concat([first, line, each("\r\n", "\n"), alder_record, "--outer--\r\n"])
 }
 
 test "no byte after a boundary makes two parts pass for one" {
   byte = u8(each(0..256))
   if byte == '\n' { return }  // It would end the line.
   line = concat(["--outer", [byte], each("", "x")])
-  expect reason(with_second_record(line)).contains("routed by origin")
+  expect row_for(with_second_record(line)).reason.contains("routed by origin")
 }
 
 test "a boundary may have trailing spaces, but too many don't hide a part" {
   spaces = each(" ", "\t").repeat(each(1, 997, 998, 999, 1000, 5000))
-  expect reason(with_second_record("--outer{spaces}")).contains("routed by origin")
+  expect row_for(with_second_record("--outer{spaces}")).reason.contains("routed by origin")
 
-  padded = invite([session, alder()]).replace("\r\n--outer\r\n", "\r\n--outer{spaces}\r\n")
-  expect (reason(padded) == routed) == (spaces.size <= 998)
+  padded = invite([session, alder_record]).replace("\r\n--outer\r\n", "\r\n--outer{spaces}\r\n")
+  expect (row_for(padded).reason == routed) == (spaces.size <= 998)
 }
 
 test "the boundary is the one that the parts were found by, however it's written" {
@@ -134,38 +125,42 @@ test "the boundary is the one that the parts were found by, however it's written
   decoded =
     [parameter, boundary].map(text => text.bytes.percent_decode() else panic("it's well formed"))
   for (line, expected) in [("--@@", routed), ("--@@ x", refused)] {
-    message = invite([alder(), multipart("@@", ["{session}{line}\r\n{session}"])]).bytes
+    message = invite([alder_record, multipart("@@", ["{session}{line}\r\n{session}"])]).bytes
       .replace("boundary=@@", decoded[0])
       .replace("@@", decoded[1])
-    expect reason(message) == expected
+    expect row_for(message).reason == expected
   }
 }
 
 test "a boundary that a charset might change can't hide a part" {
-  message = invite([alder(), multipart("é", ["{session}--é x\r\n{alder()}"])]).bytes
+  message = invite([alder_record, multipart("é", ["{session}--é x\r\n{alder_record}"])]).bytes
     .replace("boundary=", concat(["charset=iso-8859-1; x=", [0xe9], "; boundary*0="]))
-  expect reason(message) == refused
+  expect row_for(message).reason == refused
 }
 
 test "a closing boundary may be repeated, unless it then begins with an outer one" {
-  expect reason(invite([alder()]) + "--outer--\r\n") == routed
-  expect reason(invite([alder(), "{multipart("inner", [session])}--inner--\r\n{alder()}"]))
-    == routed
-  expect reason(invite([alder(), "{multipart("outer2", [session])}--outer2--\r\n{alder()}"]))
-    == refused
+  expect row_for(invite([alder_record]) + "--outer--\r\n").reason == routed
+  expect row_for(invite([
+    alder_record,
+    "{multipart("inner", [session])}--inner--\r\n{alder_record}",
+  ])).reason == routed
+  expect row_for(invite([
+    alder_record,
+    "{multipart("outer2", [session])}--outer2--\r\n{alder_record}",
+  ])).reason == refused
 }
 
 test "other damage is reported first, but a cut isn't" {
-  message = invite([alder(), "{session}--outer x\r\n"])
+  message = invite([alder_record, "{session}--outer x\r\n"])
   damaged = each(
     message.replace("Content-Type: application/sdp", "oops"),
     message.replace("Origin:", "oops\r\nOrigin:"),
     message + "--outer\r\n{session}",
     message + invite([]),
   )
-  expect reason(damaged) == reason(damaged.replace("--outer x", "x"))
+  expect row_for(damaged).reason == row_for(damaged.replace("--outer x", "x")).reason
 
   (before, _) = message.cut_text(" x\r\n")
-  expect reason(before + each(" x", " x\r")) == "{routed}; the message was cut short"
-  expect reason(before + each(" x\r\n", " x\n", " x\r\nContent-I")) == refused
+  expect row_for(before + each(" x", " x\r")).reason == "{routed}; the message was cut short"
+  expect row_for(before + each(" x\r\n", " x\n", " x\r\nContent-I")).reason == refused
 }

@@ -2,17 +2,13 @@ import codec
 import json
 import extra/mime
 import ./areas { Candidate, Fit }
+import ./decisions { route_record, row_for }
 import ./geometry { Position }
-import ./messages { invite, multipart, record, session }
-import ./sample_tables { example_json, example_table, table_json }
-import ./tables
-
-fn row(message: Str, table_text: Str = example_json) -> Row {
-  call = calls.parse(message)
-  Row.of_call("f", call, routing.decide(tables.parse(table_text), call))
+import ./messages {
+  alder_message, alder_record, in_west, invite, located, multipart, record, session,
 }
-
-fn located(fields: Str) -> Text { invite([session, record("loc@caller", fields)]) }
+import ./sample_tables { example_json, table_json }
+import ./tables
 
 test "a location's reason says how the area contains it" {
   (fields, reason) = each(
@@ -28,30 +24,33 @@ test "a location's reason says how the area contains it" {
       "100 Mill Road, Alder is listed by house number",
     ),
   )
-  expect row(located(fields)).reason == reason
+  expect row_for(located(fields)).reason == reason
 }
+
+// In each of these, west overlaps east.
+const wider_west =
+  tables.parse(example_json.replace("[-122, 45], [-122, 46]", "[-121.9, 45], [-121.9, 46]"))
+
+const two_alders = tables.parse(example_json.replace("Birch", "Alder"))
 
 test "a shared boundary is told from an overlap" {
   message = located("latitude: 45.2\nlongitude: -122")
-  expect row(message).reason
+  expect row_for(message).reason
     == "latitude 45.2, longitude -122 is on the boundary shared with west, and the first name wins"
 
-  wider_west = example_json.replace("[-122, 45], [-122, 46]", "[-121.9, 45], [-121.9, 46]")
-  expect row(message, wider_west).reason
+  expect row_for(message, wider_west).reason
     == "latitude 45.2, longitude -122 is in an overlap with west, and the first name wins"
-  expect row(located("town: Alder"), example_json.replace("Birch", "Alder")).reason
+  expect row_for(alder_message, two_alders).reason
     == "Alder is in an overlap with west, and the first name wins"
 }
 
 test "a row is marked as an overlap by its areas, and not by a caller's words" {
-  two_alders = example_json.replace("Birch", "Alder")
   on_boundary = located("latitude: 45.2\nlongitude: -122")
-  wider_west = example_json.replace("[-122, 45], [-122, 46]", "[-121.9, 45], [-121.9, 46]")
-  expect row(on_boundary, wider_west).is_in_overlap
-  expect row(located("town: Alder"), two_alders).is_in_overlap
-  expect not row(on_boundary).is_in_overlap
-  expect not row(located("town: Alder\nstreet: Terminal Way"), two_alders).is_in_overlap
-  expect not row(located("town: Alder\nstreet: it is in an overlap with east")).is_in_overlap
+  expect row_for(on_boundary, wider_west).is_in_overlap
+  expect row_for(alder_message, two_alders).is_in_overlap
+  expect not row_for(on_boundary).is_in_overlap
+  expect not row_for(located("town: Alder\nstreet: Terminal Way"), two_alders).is_in_overlap
+  expect not row_for(located("town: Alder\nstreet: it is in an overlap with east")).is_in_overlap
 }
 
 test "a boundary is only called shared if the position is on every area's boundary" {
@@ -66,38 +65,42 @@ test "a boundary is only called shared if the position is on every area's bounda
 }
 
 test "a fallback's reason gives the cause and the origin" {
-  alder = record("loc@caller", "town: Alder")
   (message, cause) = each(
     (invite([session]), "reference <loc@caller> names no body part"),
-    (invite([alder, alder, alder]), "reference <loc@caller> names 3 body parts"),
-    (invite([alder]).replace("cid:", "https:"), "the Geolocation header names no body part"),
-    (invite([alder]).replace("Geolocation", "Subject"), "there is no location reference"),
+    (
+      invite([alder_record, alder_record, alder_record]),
+      "reference <loc@caller> names 3 body parts",
+    ),
+    (invite([alder_record]).replace("cid:", "https:"), "the Geolocation header names no body part"),
+    (invite([alder_record]).replace("Geolocation", "Subject"), "there is no location reference"),
     (located("town: Cedar"), "Cedar is in no area"),
     (
       located("oops"),
       "the part named by reference <loc@caller> has a line that isn't a name and a value",
     ),
   )
-  expect row(message).line() == "f\tc1\teast\torigin\t{cause}; routed by origin trunk-12"
-  expect row(message.replace("trunk-12", "x")).line()
+  expect row_for(message).line() == "f\tc1\teast\torigin\t{cause}; routed by origin trunk-12"
+  expect row_for(message.replace("trunk-12", "x")).line()
     == "f\tc1\tregional\tdefault\t{cause}; origin x isn't in the table"
 }
 
 test "oddities in the capture are added to the reason" {
-  message = located("town: Alder")
-  expect row(message.replace("<cid:loc@caller>", "<cid:loc@caller>, <cid:b>")).reason
+  message = alder_message
+  expect row_for(message.replace("<cid:loc@caller>", "<cid:loc@caller>, <cid:b>")).reason
     == "Alder is listed by town; there are several references, and only the first cid: counts"
-  expect row(message.replace("Content-Type: application/sdp", "oops")).reason
+  expect row_for(message.replace("Content-Type: application/sdp", "oops")).reason
     == "reference <loc@caller> may name more than one body part; routed by origin trunk-12; "
       + "the message is malformed: {mime.RecoverableError.stray_line}"
-  expect row("").line()
+  expect row_for("").line()
     == "f\t-\tregional\tdefault\tthere is no location reference; the call has no origin; "
       + "the first line isn't an INVITE; the message was cut short"
 }
 
 test "a caller can't forge a line or a column" {
   message = invite([]).replace("cid:loc", "cid:%0A%09%1B").replace("c1", "c\t1")
-  expect row(message).line().starts_with("f\tc�1\teast\torigin\treference <���@caller> names no")
+  expect row_for(message)
+    .line()
+    .starts_with("f\tc�1\teast\torigin\treference <���@caller> names no")
 }
 
 test "a damaged message still gets a line" (damage: List<(u16, u8?)>) {
@@ -108,12 +111,9 @@ test "a damaged message still gets a line" (damage: List<(u16, u8?)>) {
     if new_byte is some(byte) { message[at] = byte } else { message.truncate(at) }
   }
 
-  call = calls.parse(message)
-  line = Row.of_call("f", call, routing.decide(example_table, call)).line()
-  expect line.split('\t').get(2) is some("west" | "east" | "airport" | "regional")
+  expect row_for(message).line().split('\t').get(2)
+    is some("west" | "east" | "airport" | "regional")
 }
-
-const in_west = "latitude: 45.2\r\nlongitude: -122.8"
 
 test "a line that only begins with the boundary can't hide a part" {
   west = record("loc@caller", in_west)
@@ -126,7 +126,7 @@ test "a line that only begins with the boundary can't hide a part" {
     (invite(["{session}--outer x\r\n{west}"]), "names no body part"),
     (invite([multipart("in", [west, "{session}--in x\r\n{east}"])]), several),
   )
-  expect row(message).line()
+  expect row_for(message).line()
     == "f\tc1\teast\torigin\treference <loc@caller> {cause}; routed by origin trunk-12; "
       + "the message is malformed: a line begins with a boundary but isn't one"
 }
@@ -139,26 +139,20 @@ test "a real boundary, a cut one or a mention of one hides nothing" {
     (invite([west, session]).trim_suffix("-\r\n"), "; the message was cut short"),
     (invite([west, "{session}--oute\r\ns=see --outer x"]), ""),
   )
-  expect row(message).line()
+  expect row_for(message).line()
     == "f\tc1\twest\tlocation\tlatitude 45.2, longitude -122.8 is inside its area{warning}"
 }
 
-// Returns the answering point and the reason.
-fn route_address(fields: Str, table_text: Str = example_json) -> Text {
-  routed = row(located(fields), table_text)
-  "{routed.point}: {routed.reason}"
-}
-
 test "a run of white space in a town or a street counts as one space" {
-  expect route_address("town: Alder\nstreet: Terminal  Way")
+  expect route_record("town: Alder\nstreet: Terminal  Way")
     == "airport: Terminal  Way, Alder is listed by street"
-  expect route_address("town: Alder\nstreet: mill\u{a0} road\nnumber: 120")
+  expect route_record("town: Alder\nstreet: mill\u{a0} road\nnumber: 120")
     == "east: 120 mill\u{a0} road, Alder is listed by house number"
-  expect route_address("town: Fern Hill", example_json.replace("Birch", "Fern  Hill"))
+  expect route_record("town: Fern Hill", tables.parse(example_json.replace("Birch", "Fern  Hill")))
     == "east: Fern Hill is listed by town"
 
   street = each("MillRoad", "Mill Rd")
-  expect route_address("town: Alder\nstreet: {street}\nnumber: 120")
+  expect route_record("town: Alder\nstreet: {street}\nnumber: 120")
     == "west: 120 {street}, Alder is listed by town"
 }
 
@@ -176,11 +170,11 @@ fn spaced(name: Str, gap: Gap) -> Text {
 test "white space never moves a call, in its record or in the table" (gaps: [Gap; 4]) {
   town = `"town": ` + json.encode(spaced("Fern Hill", gaps[0]))
   street = `"street": ` + json.encode(spaced("Old Mill Road", gaps[1]))
-  table_text = table_json("town", [
+  routes = tables.parse(table_json("town", [
     `"name": "town", "addresses": [{` + town + "}]",
     `"name": "street", "addresses": [{` + "{town}, {street}}]",
     `"name": "block", "addresses": [{` + "{town}, {street}" + `, "numbers": [1, 9]}]`,
-  ])
+  ]))
 
   for (street_name, number, point) in [
     ("Old Mill Road", 9, "block"),
@@ -190,7 +184,7 @@ test "white space never moves a call, in its record or in the table" (gaps: [Gap
   ] {
     (given_town, given_street) = (spaced("Fern Hill", gaps[2]), spaced(street_name, gaps[3]))
     routed =
-      row(located("town: {given_town}\nstreet: {given_street}\nnumber: {number}"), table_text)
+      row_for(located("town: {given_town}\nstreet: {given_street}\nnumber: {number}"), routes)
     expect (routed.point, routed.routed_by) == (point, :location)
     expect routed.reason.starts_with("{number} {given_street}, {given_town} is listed")
   }
@@ -208,10 +202,12 @@ test "a house number may have a # in front, or a comma after its thousands" {
     ("##120", "west", "town"),
   )
   mill_road = `{"town": "Alder", "street": "Mill Road", "numbers": `
-  table_text = example_json
-    .replace(`{"town": "Birch"}`, mill_road + "[1000, 1999]}")
-    .replace(`"Terminal Way"}`, `"Terminal Way"}, ` + mill_road + "[1, 99]}")
-  expect route_address("town: Alder\nstreet: Mill Road\nnumber: {number}", table_text)
+  routes = tables.parse(
+    example_json
+      .replace(`{"town": "Birch"}`, mill_road + "[1000, 1999]}")
+      .replace(`"Terminal Way"}`, `"Terminal Way"}, ` + mill_road + "[1, 99]}")
+  )
+  expect route_record("town: Alder\nstreet: Mill Road\nnumber: {number}", routes)
     == "{point}: {number} Mill Road, Alder is listed by {detail}"
 }
 
@@ -228,19 +224,19 @@ const cut_and_unused =
 test "a position is used from a record that lacks its boundary" {
   fields = each(in_west, "longitude: -122.8\r\nlatitude: 45.2")
   message = cut_after(fields + each("\r\n", "\r\n\r\n", "\r\nmeth", "\r\nmethod: g"))
-  expect row(message.replace("\r\n", each("\r\n", "\n"))).line() == cut_in_west
+  expect row_for(message.replace("\r\n", each("\r\n", "\n"))).line() == cut_in_west
 }
 
 test "a cut record's position may be in a tie, or in no area" {
-  expect row(cut_after("latitude: 45.5\nlongitude: -122\n")).line()
+  expect row_for(cut_after("latitude: 45.5\nlongitude: -122\n")).line()
     == "f\tc1\teast\tlocation\tlatitude 45.5, longitude -122 is on the boundary shared with west, "
       + "and the first name wins; the message was cut short"
 
   outside = cut_after("latitude: 47.5\nlongitude: -122.8\n")
   cause = "latitude 47.5, longitude -122.8 is in no area"
-  expect row(outside).line()
+  expect row_for(outside).line()
     == "f\tc1\teast\torigin\t{cause}; routed by origin trunk-12; the message was cut short"
-  expect row(outside.replace("trunk-12", "trunk-9")).line()
+  expect row_for(outside.replace("trunk-12", "trunk-9")).line()
     == "f\tc1\tregional\tdefault\t{cause}; origin trunk-9 isn't in the table; "
       + "the message was cut short"
 }
@@ -248,7 +244,7 @@ test "a cut record's position may be in a tie, or in no area" {
 test "a coordinate that may have lost its end isn't used" {
   // The first would go to east by its location, though the caller is in west.
   fields = each("latitude: 45.2\r\nlongitude: -122", in_west, "longitude: -122.8\r\nlatitude: 45")
-  expect row(cut_after(fields)).line() == cut_and_unused
+  expect row_for(cut_after(fields)).line() == cut_and_unused
 }
 
 test "any other part that was cut short isn't used" {
@@ -260,16 +256,17 @@ test "any other part that was cut short isn't used" {
     cut_after("{in_west}\n").replace("application/x-location-record", "text/plain"),
     cut_after("{in_west}\n").replace("Content-ID", "Content-Transfer-Encoding: rot13\nContent-ID"),
   )
-  expect row(message).line() == cut_and_unused
+  expect row_for(message).line() == cut_and_unused
 }
 
 test "a cut record has to be the only part that's named, in a sound message" {
   message = cut_after("{in_west}\r\n")
-  expect row(message.replace(session, record("loc@caller", "latitude: 45.5\nlongitude: -121.5")))
-      .line()
+  expect row_for(
+    message.replace(session, record("loc@caller", "latitude: 45.5\nlongitude: -121.5"))
+  ).line()
     == "f\tc1\teast\torigin\treference <loc@caller> names 2 body parts; routed by origin trunk-12; "
       + "the message was cut short"
-  expect row(message.replace("v=0", "v=0\r\n--outer x")).line()
+  expect row_for(message.replace("v=0", "v=0\r\n--outer x")).line()
     == "f\tc1\teast\torigin\treference <loc@caller> may name more than one body part; routed by "
       + "origin trunk-12; the message is malformed: a line begins with a boundary but isn't one"
 }
@@ -280,34 +277,34 @@ fn wrapped_after(fields: Str) -> Text {
 }
 
 test "an outer boundary's line ending doesn't end a coordinate" {
-  expect row(wrapped_after("{in_west}\r\n")).line() == cut_in_west
-  expect row(wrapped_after(in_west)).line() == cut_and_unused
+  expect row_for(wrapped_after("{in_west}\r\n")).line() == cut_in_west
+  expect row_for(wrapped_after(in_west)).line() == cut_and_unused
 }
 
 test "the start of a boundary line isn't part of the record" {
   message = cut_after("{in_west}\r\n{each("-", "--", "--ou", "--outer-")}")
-  expect row(message.replace("\r\n", each("\r\n", "\n"))).line() == cut_in_west
+  expect row_for(message.replace("\r\n", each("\r\n", "\n"))).line() == cut_in_west
 }
 
 test "the start of a boundary line doesn't make any other record usable" {
   fields = each("town: Alder", "latitude: 45.2", "{in_west}\r\nlatitude: 45.2", "{in_west}\r\noops")
-  expect row(cut_after("{fields}\r\n{each("-", "--ou")}")).line() == cut_and_unused
+  expect row_for(cut_after("{fields}\r\n{each("-", "--ou")}")).line() == cut_and_unused
 }
 
 test "dashes that aren't the start of a boundary line at the very end spoil a record" {
   dashes = each("--other", "--outer x", "--outer-x", "--ou\r\n", "-\r\n", "--ou\r\n--ou")
-  expect row(cut_after("{in_west}\r\n{dashes}")).line() == cut_and_unused
-  expect row(wrapped_after("{in_west}\r\n--inn")).line() == cut_and_unused
+  expect row_for(cut_after("{in_west}\r\n{dashes}")).line() == cut_and_unused
+  expect row_for(wrapped_after("{in_west}\r\n--inn")).line() == cut_and_unused
 }
 
 test "a nested record may end in the start of its own boundary, or of an outer one" {
   start = wrapped_after(in_west).trim_suffix("--outer--\r\n")
-  expect row(start + each("", "-", "--inn", "--inner-")).line() == cut_in_west
+  expect row_for(start + each("", "-", "--inn", "--inner-")).line() == cut_in_west
 
   // Here the inner multipart was cut first, so the longitude needs a line ending of its own.
   outer = each("--o", "--outer-")
-  expect row(start + outer).line() == cut_and_unused
-  expect row("{start}\r\n{outer}").line() == cut_in_west
+  expect row_for(start + outer).line() == cut_and_unused
+  expect row_for("{start}\r\n{outer}").line() == cut_in_west
 }
 
 fn encoded(encoding: Str, body: Str) -> Text {
@@ -315,21 +312,20 @@ fn encoded(encoding: Str, body: Str) -> Text {
 }
 
 test "a cut record's lines are those of its decoded text" {
-  expect row(encoded("base64", codec.base64("{in_west}\r\n") + each("", "\r\n"))).line()
+  expect row_for(encoded("base64", codec.base64("{in_west}\r\n") + each("", "\r\n"))).line()
     == cut_in_west
-  expect row(encoded("base64", codec.base64("{in_west}\r\n\n"))).line() == cut_in_west
-  expect row(encoded("base64", codec.base64(in_west) + "\r\n")).line() == cut_and_unused
-  expect row(encoded("base64", codec.base64(in_west) + each("\r\n-", "\n--ou"))).line()
+  expect row_for(encoded("base64", codec.base64("{in_west}\r\n\n"))).line() == cut_in_west
+  expect row_for(encoded("base64", codec.base64(in_west) + "\r\n")).line() == cut_and_unused
+  expect row_for(encoded("base64", codec.base64(in_west) + each("\r\n-", "\n--ou"))).line()
     == cut_in_west
 
   first_line = "latitude: 45.2\r\nlongitude: -122=\r\n"
-  expect row(encoded("quoted-printable", first_line)).line() == cut_and_unused
-  expect row(encoded("quoted-printable", first_line + ".8\r\n")).line() == cut_in_west
+  expect row_for(encoded("quoted-printable", first_line)).line() == cut_and_unused
+  expect row_for(encoded("quoted-printable", first_line + ".8\r\n")).line() == cut_in_west
 }
 
 test "a cut in a character after the position doesn't lose it" {
-  call = calls.parse(concat([cut_after("{in_west}\r\ntown: Z"), [0xc3]]))
-  expect Row.of_call("f", call, routing.decide(example_table, call)).line() == cut_in_west
+  expect row_for(concat([cut_after("{in_west}\r\ntown: Z"), [0xc3]])).line() == cut_in_west
 }
 
 const request_line = "INVITE urn:service:sos SIP/2.0\r\n"
@@ -347,9 +343,9 @@ test "a call that's cut in its header takes nothing from the next message" {
   next = other_caller(each("MESSAGE", "INVITE"))
   start = "{request_line}Call-ID: c1\r\n"
   cause = "there is no location reference"
-  expect row("{start}Origin: trunk-12\r\nVia: SIP/2.0/UDP gw{next}").line()
+  expect row_for("{start}Origin: trunk-12\r\nVia: SIP/2.0/UDP gw{next}").line()
     == "f\tc1\teast\torigin\t{cause}; routed by origin trunk-12; {has_more}"
-  expect row(start + each("", "Origin: trunk-1") + next).line()
+  expect row_for(start + each("", "Origin: trunk-1") + next).line()
     == "f\tc1\tregional\tdefault\t{cause}; the call has no origin; {has_more}"
 }
 
@@ -357,8 +353,8 @@ test "the next message's boundary doesn't make a cut address whole" {
   start_line =
     each("UPDATE sip:psap@net SIP/2.0\r\n", "street: TermSIP/2.0 183 Session Progress\r\n")
   message = cut_after("town: Alder\r\n{start_line}Call-ID: c1\r\n{multipart("outer", [session])}")
-  expect row(message).line() == "{fell_back_for_more}; {has_more}"
-  expect row(message).may_have_missed_a_call
+  expect row_for(message).line() == "{fell_back_for_more}; {has_more}"
+  expect row_for(message).may_have_missed_a_call
 }
 
 test "a whole call may be followed by its answer, and may mention SIP in its header" {
@@ -366,7 +362,7 @@ test "a whole call may be followed by its answer, and may mention SIP in its hea
   mentions = "Via: SIP/2.0/UDP gw.example:5060\r\nAllow: INVITE, ACK, UPDATE\r\n"
     + "Subject: test of SIP/2.0\r\nOrigin:"
   message = located(in_west)
-  expect row(each(message + answer, message.replace("Origin:", mentions))).line()
+  expect row_for(each(message + answer, message.replace("Origin:", mentions))).line()
     == "f\tc1\twest\tlocation\tlatitude 45.2, longitude -122.8 is inside its area"
 }
 
@@ -379,7 +375,7 @@ test "a call with a timestamp on the line before it keeps its origin" {
     "1799316000",
     "Time: 10:00",
   )
-  expect row("{timestamp}\r\n{located(in_west)}").line()
+  expect row_for("{timestamp}\r\n{located(in_west)}").line()
     == "{fell_back_for_more}; the first line isn't an INVITE; {has_more}"
 }
 
@@ -400,7 +396,7 @@ test "a no-break space beside a record's name or value loses nothing" {
       "east: the part named by reference <loc@caller> gives a field twice; routed by origin trunk-12",
     ),
   )
-  expect route_address("town: Alder\n{fields}") == routed
+  expect route_record("town: Alder\n{fields}") == routed
 }
 
 // White space for each side of a field's name, and each side of its value.
@@ -433,33 +429,35 @@ test "white space around names and values never changes a call's line" (paddings
     "latitude:45.2\nlongitude:-122.8\nlatitude:",
   ] {
     padded = padded_record(fields, paddings)
-    expect row(located(padded)) == row(located(fields))
-    expect row(cut_after(padded)) == row(cut_after(fields))
-    expect row(wrapped_after(padded)) == row(wrapped_after(fields))
+    expect row_for(located(padded)) == row_for(located(fields))
+    expect row_for(cut_after(padded)) == row_for(cut_after(fields))
+    expect row_for(wrapped_after(padded)) == row_for(wrapped_after(fields))
   }
 }
 
 test "every kind of white space is ignored in every place" {
   space = each(white_space.char_list())
   fields = "_town_:_Alder_\r\n_\r\n_street_:_Mill Road_\r\n_number_:_120_"
-  expect route_address(fields.replace("_", "{space}"))
+  expect route_record(fields.replace("_", "{space}"))
     == "east: 120 Mill Road, Alder is listed by house number"
 
   cut = "_latitude_:_45.2_\r\n_longitude_:_-122.8_\r\n_latitude_:_\r\n_tow_"
-  expect row(cut_after(cut.replace("_", "{space}"))).line() == cut_in_west
+  expect row_for(cut_after(cut.replace("_", "{space}"))).line() == cut_in_west
 }
 
 test "a Turkish name matches in capitals" {
-  table_text = example_json
-    .replace(`{"town": "Alder"}`, `{"town": "Alder"}, {"town": "İzmir"}`)
-    .replace(`"Terminal Way"}`, `"Terminal Way"}, {"town": "Alder", "street": "Işık Sokak"}`)
+  routes = tables.parse(
+    example_json
+      .replace(`{"town": "Alder"}`, `{"town": "Alder"}, {"town": "İzmir"}`)
+      .replace(`"Terminal Way"}`, `"Terminal Way"}, {"town": "Alder", "street": "Işık Sokak"}`)
+  )
   street = each("IŞIK SOKAK", "ışık sokak")
-  expect route_address("town: Alder\nstreet: {street}", table_text)
+  expect route_record("town: Alder\nstreet: {street}", routes)
     == "airport: {street}, Alder is listed by street"
 
   town = each("İZMİR", "izmir", "I\u{307}zmir")
-  expect route_address("town: {town}", table_text) == "west: {town} is listed by town"
-  expect route_address("town: Alder\nstreet: Isik Sokak", table_text)
+  expect route_record("town: {town}", routes) == "west: {town} is listed by town"
+  expect route_record("town: Alder\nstreet: Isik Sokak", routes)
     == "west: Isik Sokak, Alder is listed by town"
 }
 
@@ -482,7 +480,7 @@ test "a reason gives the limit that a message is over" {
       "a header is longer than 1 MiB, or a boundary doesn't fit on a line",
     ),
   )
-  expect row(message).line()
+  expect row_for(message).line()
     == "f\tc1\teast\torigin\treference <loc@caller> names no body part; routed by origin trunk-12; "
       + "the message is malformed: {problem}"
 }

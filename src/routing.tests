@@ -1,15 +1,7 @@
+import ./decisions { by_origin, decision_for }
+import ./messages { in_west, invite, multipart, record, session }
+import ./sample_tables { example_json }
 import ./tables
-import ./messages { invite, multipart, record, session }
-import ./sample_tables { example_json, example_table }
-
-const in_west = "latitude: 45.2\r\nlongitude: -122.8"
-
-fn route(message: Str) -> Decision { decide(example_table, calls.parse(message)) }
-
-// The test messages come from trunk-12, which belongs to east.
-fn by_origin(fallback: Fallback) -> Decision {
-  Decision { point: "east", basis: :by_origin(fallback) }
-}
 
 // Identifiers that are nearly the reference's, to catch a loose comparison.
 table Part | id: Str       | fields: Str {
@@ -27,7 +19,7 @@ test "a reference is used just when it names one part, at any depth" (parts: Lis
     texts.push(if is_nested { multipart("inner", [text]) } else { text })
   }
 
-  decision = route(invite(texts))
+  decision = decision_for(invite(texts))
   named = parts.filter(((part, _)) => part is :west | :airport)
   match named {
     [] => expect decision == by_origin(:names_no_part)
@@ -38,48 +30,49 @@ test "a reference is used just when it names one part, at any depth" (parts: Lis
 
 test "a part that isn't a record counts too" {
   named_session = "Content-ID: <loc@caller>\r\n{session}"
-  expect route(invite([named_session])) == by_origin(:flawed_part(:not_a_record))
-  expect route(invite([named_session, record("loc@caller", in_west)]))
+  expect decision_for(invite([named_session])) == by_origin(:flawed_part(:not_a_record))
+  expect decision_for(invite([named_session, record("loc@caller", in_west)]))
     == by_origin(:names_several_parts(2))
 }
 
 test "a whole record is used from a short body, but not from a malformed one" {
   message = invite([record("loc@caller", in_west), session])
-  expect route(message[..message.size - 30]).point == "west"
-  expect route(message + "--outer\r\n{record("loc@caller", "town: Birch")}\r\n--outer--\r\n")
+  expect decision_for(message[..message.size - 30]).point == "west"
+  expect decision_for(message + "--outer\r\n{record("loc@caller", "town: Birch")}\r\n--outer--\r\n")
     == by_origin(:parts_may_be_hidden)
-  expect route(message + invite([session])) == by_origin(:parts_may_be_hidden)
+  expect decision_for(message + invite([session])) == by_origin(:parts_may_be_hidden)
 }
 
 test "a location in no area falls back to the origin, and then to the default" {
   message = invite([record("loc@caller", each("town: Cedar", "latitude: 0\r\nlongitude: 0"))])
-  expect route(message) is Decision { point: "east", basis: :by_origin(:in_no_area(_)) }
-  expect route(message.replace(each("trunk-12", "Origin"), "other"))
+  expect decision_for(message) is Decision { point: "east", basis: :by_origin(:in_no_area(_)) }
+  expect decision_for(message.replace(each("trunk-12", "Origin"), "other"))
     is Decision { point: "regional", basis: :by_default(:in_no_area(_)) }
-  expect route("") == Decision { point: "regional", basis: :by_default(:no_reference) }
+  expect decision_for("") == Decision { point: "regional", basis: :by_default(:no_reference) }
 }
 
 test "a second part counts when the capture ends with its identifier" {
   first = invite([record("loc@caller", in_west)]).replace("--outer--", "--outer")
-  expect route(first + "Content-ID:\r\n <loc@caller>") == by_origin(:names_several_parts(2))
-  expect route(first + "Content-ID: <loc\r\n\t@caller>") == by_origin(:names_several_parts(2))
-  expect route(first + "Content-ID:\r\n<loc@caller>") == by_origin(:parts_may_be_hidden)
-  expect route(first + each("Content-I", "X_y.z", "Content-ID:\r\n ")).point == "west"
+  expect decision_for(first + "Content-ID:\r\n <loc@caller>") == by_origin(:names_several_parts(2))
+  expect decision_for(first + "Content-ID: <loc\r\n\t@caller>")
+    == by_origin(:names_several_parts(2))
+  expect decision_for(first + "Content-ID:\r\n<loc@caller>") == by_origin(:parts_may_be_hidden)
+  expect decision_for(first + each("Content-I", "X_y.z", "Content-ID:\r\n ")).point == "west"
 }
 
 test "half a record isn't used because an outer multipart goes on after it" {
   inner = multipart("inner", [record("loc@caller", in_west)])
   half = inner.trim_suffix(".8\r\n\r\n--inner--\r\n")
-  expect route(invite([inner, session])).point == "west"
-  expect route(invite([half, session])) == by_origin(:flawed_part(:cut_short))
+  expect decision_for(invite([inner, session])).point == "west"
+  expect decision_for(invite([half, session])) == by_origin(:flawed_part(:cut_short))
 }
 
 test "a lost blank line can't hide a part behind a boundary that has a colon" {
   twice = invite([record("loc@caller", "town: Birch"), record("loc@caller", in_west)])
     .replace("--outer", "--a:b")
     .replace("=outer\r\n", "=\"a:b\"\r\n")
-  expect route(twice) == by_origin(:names_several_parts(2))
-  expect route(twice.replace("\"\r\n\r\n", "\"\r\n")) == by_origin(:parts_may_be_hidden)
+  expect decision_for(twice) == by_origin(:names_several_parts(2))
+  expect decision_for(twice.replace("\"\r\n\r\n", "\"\r\n")) == by_origin(:parts_may_be_hidden)
 }
 
 test "losing a blank line never makes two parts pass for one, whatever the boundary" {
@@ -89,24 +82,23 @@ test "losing a blank line never makes two parts pass for one, whatever the bound
   records: List<Text> = [record("loc@caller", "town: Birch"), record("loc@caller", in_west)]
   body = multipart(boundary, records).replace("boundary={boundary}", "boundary=\"{boundary}\"")
   message = each(invite([body]), invite([]).replace(multipart("outer", []), body))
-  expect route(message) == by_origin(:names_several_parts(2))
+  expect decision_for(message) == by_origin(:names_several_parts(2))
 
   lines = message.lines()
   for index, line in lines {
     if not line.is_empty() { continue }
     damaged = (lines[..index] + lines[index + 1..]).join("\r\n")
     if calls.parse(damaged).condition is :malformed(_) {
-      expect route(damaged).basis is :by_origin(_)
+      expect decision_for(damaged).basis is :by_origin(_)
     } else {
-      expect route(damaged) == by_origin(:names_several_parts(2))
+      expect decision_for(damaged) == by_origin(:names_several_parts(2))
     }
   }
 }
 
 test "a byte that isn't UTF-8 doesn't pass for another identifier" {
   message = invite([record("loc@caller", in_west)]).replace("cid:loc", "cid:%EF%BF%BD")
-  call = calls.parse(message.bytes.replace("<loc", ['<', 0xff]))
-  expect decide(example_table, call) == by_origin(:names_no_part)
+  expect decision_for(message.bytes.replace("<loc", ['<', 0xff])) == by_origin(:names_no_part)
 }
 
 // Different bytes, some of which a decoder would turn into the same character.
@@ -132,7 +124,7 @@ test "a reference names a part just when they have the same bytes" {
     .replace("-record", "-record{each(charsets)}").bytes
     .replace("loc@caller", each(copy reference.escaped.bytes, reference.bytes()))
     .replace("<ID>", concat(["<", id.bytes(), "> (", each(Oddity.plain, :invalid).bytes(), ")"]))
-  decision = decide(example_table, calls.parse(message))
+  decision = decision_for(message)
   if reference == id {
     expect decision.point == "west"
   } else {
@@ -146,20 +138,20 @@ test "an origin is the table's just when they have the same bytes" {
     .replace("=outer", "=outer{each(charsets)}").bytes
     .replace("trunk-12", origin.bytes())
   routes = tables.parse(example_json.bytes.replace("trunk-12", listed.bytes()))
-  expect decide(routes, calls.parse(message)).point
-    == if listed == origin { "east" } else { "regional" }
+  expect decision_for(message, routes).point == if listed == origin { "east" } else { "regional" }
 }
 
 test "an escaped parenthesis in a comment doesn't hide a second part" {
   second = record("x", "town: Birch").replace("<x>", `(a \( b) loc@caller`)
-  expect route(invite([record("loc@caller", in_west), second]))
+  expect decision_for(invite([record("loc@caller", in_west), second]))
     == by_origin(:names_several_parts(2))
 }
 
 test "a mention of INVITE in a subject isn't a second call" {
   message = invite([session, record("loc@caller", in_west)])
-  expect route(message.replace("Origin:", "Subject: test INVITE over SIP/2.0\r\nOrigin:")).point
-    == "west"
+  expect decision_for(
+    message.replace("Origin:", "Subject: test INVITE over SIP/2.0\r\nOrigin:")
+  ).point == "west"
 }
 
 test "a second call isn't missed for writing its version in lower case" {
