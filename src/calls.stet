@@ -1,10 +1,10 @@
 // Reads a captured call setup message. Any bytes give a Call, which holds whatever could be read.
-import system
 import unicode
 import extra/mime
 import ./geometry { Position }
 import ./multiparts
 import ./records { Flaw, Location }
+import ./sip { Message }
 import ./start_lines
 
 // The first cid: reference in the Geolocation headers. It's `unusable` if those headers have no
@@ -47,15 +47,15 @@ pub fn parse(capture: [u8]) -> Call {
   file = capture.trim_start()
   before_next = cut_at_next_message(file)
   has_several = before_next is not none or start_lines.after_timestamp(file) is not none
-  message = split_message(before_next else file)
+  message = sip.split(before_next else file)
   headers = mime.Headers.parse(message.header)
-  geolocations = values_of(headers, "geolocation")
+  geolocations = sip.values_of(headers, "geolocation")
   uris = geolocations.flat_map(value => bracketed_uris(value))
   (parts, condition) = read_body(message)
   Call {
     is_invite: start_lines.is_invite(message.first_line),
-    id: header_text(headers, "call-id"),
-    origin: header_text(headers, "origin"),
+    id: sip.field_text(headers, "call-id"),
+    origin: sip.field_text(headers, "origin"),
     reference: if geolocations.is_empty() { :missing } else { first_reference(uris) },
     has_several_references: uris.size > 1,
     parts,
@@ -88,74 +88,10 @@ fn cut_in_line(capture: [u8], from: Size, is_wanted: fn([u8]) -> Bool) -> [u8]? 
 
 // Whether the message's own multipart has its closing boundary.
 fn has_closed_body(capture: [u8]) -> Bool {
-  entity = mime_entity(split_message(capture))
+  entity = sip.split(capture).mime_entity()
   (root, problems) = mime.parse(entity, limits)
   has_no_boundary = root.parts.is_empty() and problems.has(:boundary_not_found)
   root.is_multipart and not has_no_boundary and not problems.has(:missing_final_boundary)
-}
-
-// `body` is none if the capture ends before the header does.
-type Message { first_line: [u8], header: List<u8>, has_stray_line: Bool, body: [u8]? }
-
-// The header keeps only whole lines that belong to a field. Otherwise a cut could turn the origin
-// trunk-12 into trunk-1, and a stray line could join the origin's value or hide it.
-fn split_message(capture: [u8]) -> Message {
-  (first_line, after_first_line) = capture.cut('\n')
-  var message = Message { first_line, header: [], has_stray_line: false, body: none }
-  var rest = if starts_field(first_line) { capture } else { after_first_line else [] }
-  var is_in_field = false, field_at = 0
-  while rest.cut('\n') is (line, some(after)) {
-    rest = after
-    if line is [] | ['\r'] {
-      message.body = after
-      return message
-    }
-
-    if starts_field(line) { field_at = message.header.size }
-    is_in_field = starts_field(line) or (is_in_field and line[0] is ' ' | '\t')
-    if is_in_field {
-      message.header.append(concat([with_long_name(line), "\n"]))
-    } else {
-      message.has_stray_line = true
-    }
-  }
-
-  // The capture ends in a folded line, so the field that it continues isn't whole either.
-  if is_in_field and rest is [' ' | '\t', ..] { message.header.truncate(field_at) }
-  message
-}
-
-fn starts_field(line: [u8]) -> Bool {
-  if line.starts_with("--") { return false }  // It's a boundary, which may have a colon in it.
-  (padded_name, some(_)) = line.cut(':') else return false
-  name = padded_name.trim_end()
-  not name.is_empty() and name.all(byte => byte is '!'..='~')
-}
-
-// SIP lets some names be shortened, which MIME doesn't. A short name is the same field as its long
-// one, so whichever comes first counts.
-fn with_long_name(line: [u8]) -> List<u8> {
-  (name, some(value)) = line.cut(':') else return line
-  match name.trim_end() {
-    ['i' | 'I'] => concat(["Call-ID:", value])
-    ['c' | 'C'] => concat(["Content-Type:", value])
-    else => line
-  }
-}
-
-// The bytes as they were sent. `Headers.get_all` would convert some by the body's charset.
-fn values_of(headers: mime.Headers, name: Str) -> List<List<u8>> {
-  headers.fields()
-    .filter(field => field.name.equals_no_case_ascii(name))
-    .map(field => field.unfolded_value())
-}
-
-// Different bytes give different text, even if they aren't UTF-8.
-fn exact_text(bytes: [u8]) -> Text { system.decode_file_name(bytes) }
-
-fn header_text(headers: mime.Headers, name: Str) -> Text? {
-  [value, ..] = values_of(headers, name) else return none
-  if value.is_empty() { none } else { exact_text(value) }
 }
 
 // Brackets inside a parameter's quoted value don't count.
@@ -194,7 +130,7 @@ fn first_reference(uris: [List<u8>]) -> Reference {
     if not scheme.equals_no_case_ascii("cid") { continue }
     id = escaped.percent_decode() else break
     if id.is_empty() { break }
-    return :content_id(exact_text(id))
+    return :content_id(sip.exact_text(id))
   }
 
   :unusable
@@ -204,21 +140,13 @@ fn first_reference(uris: [List<u8>]) -> Reference {
 const limits = mime.Limits { max_depth: 100, max_header_bytes: 1 << 20, max_parts: 10_000 + 1 }
 
 fn read_body(message: Message) -> (List<BodyPart>, Condition) {
-  entity = mime_entity(message)
+  entity = message.mime_entity()
   parsed = without_cut_field_name(entity)
   (root, problems) = mime.parse(parsed, limits)
   tail = Tail { last_line: entity[last_line_start(entity)..], unparsed: entity[parsed.size..] }
   var parts = List<BodyPart>()
   collect_parts(root, :capture_end, tail, edit parts)
   (parts, condition_of(message, parts, problems, multiparts.has_false_boundary(entity, root)))
-}
-
-// Returns the message with a header that the MIME parser can read.
-fn mime_entity(message: Message) -> List<u8> {
-  var entity = copy message.header
-  entity.extend("\r\n")
-  if message.body is some(body) { entity.extend(body) }
-  entity
 }
 
 // A cut in the middle of a field's name would make a short body look like a malformed one. Any
@@ -229,7 +157,7 @@ fn without_cut_field_name(body: [u8]) -> [u8] {
 }
 
 fn is_cut_name(line: [u8]) -> Bool {
-  line.all(byte => start_lines.token_bytes.has(byte)) and not line.starts_with("--")
+  line.all(byte => sip.token_bytes.has(byte)) and not line.starts_with("--")
 }
 
 fn last_line_start(bytes: [u8]) -> Int {
@@ -290,7 +218,7 @@ fn cut_ending(parent: mime.Part, parent_ending: Ending, tail: Tail) -> Ending {
 }
 
 fn content_ids(part: mime.Part) -> List<Text> {
-  values_of(part.headers, "content-id").flat_map(value => read_ids(exact_text(value)))
+  sip.values_of(part.headers, "content-id").flat_map(value => read_ids(sip.exact_text(value)))
 }
 
 // Some senders leave out the angle brackets, and a cut may lose the closing one, so they're put

@@ -1,10 +1,8 @@
 // Recognizes the line that begins a SIP message. It may have other text in front, such as the end
 // of a message that was cut short.
+import ./sip
 
 const sip_version = "SIP/2.0"
-
-// What SIP allows in a method or a field's name (RFC 3261).
-pub const token_bytes = ascii_set_where(c => c.is_letter() or c.is_digit() or "-.!%*_+`'~".has(c))
 
 pub fn is_start_line(line: [u8]) -> Bool {
   if not line.contains("/2.0") { return false }  // This saves splitting most lines into words.
@@ -23,7 +21,7 @@ pub fn is_invite(line: [u8]) -> Bool {
 fn is_request(line: [u8]) -> Bool {
   if not ends_with_version(line) { return false }
   [.., method, uri, _] = line.words().list() else return false
-  if method is [.., last] and token_bytes.has(last) and is_uri(uri) { return true }
+  if method is [.., last] and sip.token_bytes.has(last) and is_uri(uri) { return true }
 
   (first_word, _) = line.cut(' ')
   not first_word.is_empty() and first_word.all(byte => byte is 'A'..='Z')
