@@ -4,12 +4,9 @@ import extra/mime
 import ./geometry { Position }
 import ./multiparts
 import ./records { Flaw, Location }
+import ./references { Reference }
 import ./sip { Message }
 import ./start_lines
-
-// The first cid: reference in the Geolocation headers. It's `unusable` if those headers have no
-// cid: reference, or the first one can't be decoded.
-pub type Reference = missing | unusable | content_id(Text)
 
 pub type Content = location(Location) | flawed(Flaw)
 
@@ -49,15 +46,14 @@ pub fn parse(capture: [u8]) -> Call {
   has_several = before_next is not none or start_lines.after_timestamp(file) is not none
   message = sip.split(before_next else file)
   headers = mime.Headers.parse(message.header)
-  geolocations = sip.values_of(headers, "geolocation")
-  uris = geolocations.flat_map(value => bracketed_uris(value))
+  (reference, has_several_references) = references.read(headers)
   (parts, condition) = read_body(message)
   Call {
     is_invite: start_lines.is_invite(message.first_line),
     id: sip.field_text(headers, "call-id"),
     origin: sip.field_text(headers, "origin"),
-    reference: if geolocations.is_empty() { :missing } else { first_reference(uris) },
-    has_several_references: uris.size > 1,
+    reference,
+    has_several_references,
     parts,
     condition: if has_several { :several_messages } else { condition },
   }
@@ -92,48 +88,6 @@ fn has_closed_body(capture: [u8]) -> Bool {
   (root, problems) = mime.parse(entity, limits)
   has_no_boundary = root.parts.is_empty() and problems.has(:boundary_not_found)
   root.is_multipart and not has_no_boundary and not problems.has(:missing_final_boundary)
-}
-
-// Brackets inside a parameter's quoted value don't count.
-fn bracketed_uris(value: [u8]) -> List<List<u8>> {
-  var uris = List<List<u8>>(), rest = value
-  while rest.find_in(openers) is some(at) {
-    if rest[at] == '"' {
-      rest = after_closing_quote(rest[at + 1..])
-      continue
-    }
-
-    (uri, some(after)) = rest[at + 1..].cut('>') else break
-    uris.push(uri.trim())
-    rest = after
-  }
-
-  uris
-}
-
-const openers = ascii_set(`<"`)
-
-fn after_closing_quote(quoted: [u8]) -> [u8] {
-  var is_escaped = false
-  for at, byte in quoted {
-    if byte == '"' and not is_escaped { return quoted[at + 1..] }
-    is_escaped = byte == '\\' and not is_escaped
-  }
-
-  []
-}
-
-// A cid: URL is a content identifier with percent escapes (RFC 2392).
-fn first_reference(uris: [List<u8>]) -> Reference {
-  for uri in uris {
-    (scheme, some(escaped)) = uri.cut(':') else continue
-    if not scheme.equals_no_case_ascii("cid") { continue }
-    id = escaped.percent_decode() else break
-    if id.is_empty() { break }
-    return :content_id(sip.exact_text(id))
-  }
-
-  :unusable
 }
 
 // The reasons in report.stet quote these. The parser counts the message itself as a part.

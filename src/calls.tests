@@ -20,20 +20,6 @@ test "a message reads the same in each way of writing it" {
   expect parse(alder_message.replace(from, to)) == alder_call()
 }
 
-fn with_reference(value: Str) -> Call { parse(alder_message.replace("<cid:loc@caller>", value)) }
-
-test "the first cid: reference is the one that counts" {
-  call = with_reference(
-    each("<cid:a>, <cid:b>", "<cid:a>\r\nGeolocation: <cid:b>", "<https://example.org/b>, <cid:a>")
-  )
-  expect call.reference == :content_id("a") and call.has_several_references
-
-  unusable =
-    each("", "<https://example.org/a>", "<cid:a", "<cid:>", "<cid:%fg>", "<cid:%>, <cid:b>")
-  expect with_reference(unusable).reference == :unusable
-  expect parse(alder_message.replace("Geolocation:", "Subject:")).reference == :missing
-}
-
 test "nested parts are found, but not those of an attached message" {
   inner = multipart("inner", [record("a", in_alder)])
   attached = "Content-Type: message/rfc822\r\n\r\n{multipart("other", [record("b", in_alder)])}"
@@ -106,12 +92,6 @@ test "a record that can't be read says why" {
 test "a lost blank line can't hide a second part with the same identifier" {
   twice = invite([alder_record, alder_record])
   expect parse(twice.replace("outer\r\n\r\n", "outer\r\n")).condition == :malformed(:stray_line)
-}
-
-test "a quoted parameter isn't a reference" {
-  quoted = each(`"<cid:b>"`, `"\"<cid:b>"`, `"\\"`)
-  expect with_reference("<cid:loc@caller>;note={quoted}") == alder_call()
-  expect with_reference("<tel>;note={quoted}, <cid:a>").reference == :content_id("a")
 }
 
 type Word = invite | request_uri | version | other
