@@ -1,6 +1,7 @@
 // Reads a captured call setup message. Any bytes give a Call, which holds whatever could be read.
 import unicode
 import extra/mime
+import ./defects { Defect }
 import ./geometry { Position }
 import ./multiparts
 import ./records { Flaw, Location }
@@ -15,12 +16,7 @@ pub type Content = location(Location) | flawed(Flaw)
 pub data BodyPart { ids: List<Text>, content: Content, is_cut_short: Bool = false }
 
 // If a body is `cut_short`, all its captured parts were found. If it's worse, some may be hidden.
-pub type Condition =
-  | whole
-  | cut_short
-  | malformed(mime.RecoverableError)
-  | false_boundary  // malformed by a line that begins with a boundary but isn't one
-  | several_messages
+pub type Condition = whole | cut_short | malformed(Defect) | several_messages
 
 pub data Call {
   is_invite: Bool,
@@ -85,18 +81,15 @@ fn cut_in_line(capture: [u8], from: Size, is_wanted: fn([u8]) -> Bool) -> [u8]? 
 // Whether the message's own multipart has its closing boundary.
 fn has_closed_body(capture: [u8]) -> Bool {
   entity = sip.split(capture).mime_entity()
-  (root, problems) = mime.parse(entity, limits)
+  (root, problems) = mime.parse(entity, defects.limits)
   has_no_boundary = root.parts.is_empty() and problems.has(:boundary_not_found)
   root.is_multipart and not has_no_boundary and not problems.has(:missing_final_boundary)
 }
 
-// The reasons in report.stet quote these. The parser counts the message itself as a part.
-const limits = mime.Limits { max_depth: 100, max_header_bytes: 1 << 20, max_parts: 10_000 + 1 }
-
 fn read_body(message: Message) -> (List<BodyPart>, Condition) {
   entity = message.mime_entity()
   parsed = without_cut_field_name(entity)
-  (root, problems) = mime.parse(parsed, limits)
+  (root, problems) = mime.parse(parsed, defects.limits)
   tail = Tail { last_line: entity[last_line_start(entity)..], unparsed: entity[parsed.size..] }
   var parts = List<BodyPart>()
   collect_parts(root, :capture_end, tail, edit parts)
@@ -125,13 +118,13 @@ fn condition_of(
   has_false_boundary: Bool,
 ) -> Condition {
   // If the blank line was lost, the stray line is a boundary, and the first part is hidden.
-  if message.has_stray_line { return :malformed(:stray_line) }
+  if message.has_stray_line { return :malformed(:mime(:stray_line)) }
   if message.body is none { return :cut_short }
   if problems.first_where(problem => problem is not :missing_final_boundary) is some(problem) {
-    return :malformed(problem)
+    return :malformed(:mime(problem))
   }
 
-  if has_false_boundary { return :false_boundary }
+  if has_false_boundary { return :malformed(:false_boundary) }
 
   // The parser doesn't report a nested multipart that lacks its closing boundary.
   has_cut_part = parts.any(part => part.is_cut_short)
@@ -219,7 +212,7 @@ fn read_cut_position(part: mime.Part, ending: Ending, tail: Tail) -> Position? {
   bytes = concat([part.headers.raw, part.body, unparsed])
   has_cut_boundary = ending is :cut_own_boundary | :cut_outer_boundary
   captured = if has_cut_boundary { without_boundary_line(bytes) } else { bytes[..] }
-  (record, problems) = mime.parse(captured.trim_partial_char(), limits)
+  (record, problems) = mime.parse(captured.trim_partial_char(), defects.limits)
   if not problems.is_empty() { return none }
   text = record.text_strict() catch _ { return none }
   if ending is :cut_own_boundary { return records.position_in(text) }  // None of it was lost.

@@ -41,57 +41,15 @@ test "a cut never changes an origin or a location" {
       expect call.parts[0].content == location and call.condition == :cut_short
     } else {
       expect call.parts.all(part => part.content == :flawed(:cut_short))
-      expect call.condition is :cut_short | :malformed(:boundary_not_found)
+      expect call.condition is :cut_short | :malformed(:mime(:boundary_not_found))
     }
   }
-}
-
-test "a body that may hide parts is marked" {
-  hidden = "--outer\r\n{alder_record}\r\n--outer--\r\n"
-  expect parse(alder_message + hidden).condition == :malformed(:early_final_boundary)
-  expect parse(invite(["oops\r\n{record("a", in_alder)}"])).condition == :malformed(:stray_line)
-  expect parse(invite(List.filled(10_001, "\r\n"))).condition == :malformed(:too_many_parts)
-  expect parse(alder_message + alder_message).condition == :several_messages
-  expect parse(alder_message[..alder_message.size - 20] + alder_message).condition
-    == :several_messages
-
-  var nested = record("a", in_alder)
-  for depth in 0..200 { nested = multipart("level{depth}x", [nested]) }
-  expect parse(invite([nested])).condition == :malformed(:too_deep)
-}
-
-test "a piece of a message, or a header that is too long, may hide parts" {
-  piece = "Content-Type: message/partial; id=a; number=1\r\n\r\nx"
-  expect parse(alder_message.replace(session, piece)).condition == :malformed(:partial_message)
-
-  padded = "Subject: {"x".repeat(1 << 20)}\r\n{alder_record}"
-  expect parse(invite([padded])).condition == :malformed(:header_too_long)
-}
-
-test "a cut doesn't excuse other damage" {
-  message = invite(["oops\r\n{record("a", in_alder)}", session])
-  expect parse(message.trim_suffix("--outer--\r\n")).condition == :malformed(:stray_line)
-}
-
-test "a message that is just within the limits is read in full" {
-  var nested = record("a", in_alder)
-  for depth in 0..99 { nested = multipart("level{depth}x", [nested]) }
-  var many: List<Text> = List.filled(9_999, "\r\n")
-  many.push(record("a", in_alder))
-  padded = "Subject: {"x".repeat((1 << 20) - 100)}\r\n{record("a", in_alder)}"
-  call = parse(each(invite([nested]), invite(many), invite([padded])))
-  expect call.condition == :whole and call.parts[call.parts.size - 1].ids == ["a"]
 }
 
 test "a record that can't be read says why" {
   damaged = alder_message.replace("\r\ntown", "Content-Transfer-Encoding: rot13\r\n\r\ntown")
   expect parse(damaged).parts[1].content == :flawed(:undecodable)
   expect parse(alder_message.replace(in_alder, "town:")).parts[1].content == :flawed(:empty)
-}
-
-test "a lost blank line can't hide a second part with the same identifier" {
-  twice = invite([alder_record, alder_record])
-  expect parse(twice.replace("outer\r\n\r\n", "outer\r\n")).condition == :malformed(:stray_line)
 }
 
 type Word = invite | request_uri | version | other

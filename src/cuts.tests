@@ -108,7 +108,7 @@ fn Sample.condition_at(self, size: Int) -> Condition {
   if size == @text.size { return :whole }
   body_start = (@text.find_bytes(@newline.repeat(2)) else panic("it's there")) + 2 * @newline.size
   if size >= body_start and @gaps.any(((start, end)) => start <= size < end) {
-    :malformed(:boundary_not_found)
+    :malformed(:mime(:boundary_not_found))
   } else {
     :cut_short
   }

@@ -1,7 +1,6 @@
 // Words each decision as one line of the report.
 import io
 import printf
-import extra/mime
 import ./areas { Choice }
 import ./calls { Call }
 import ./records { Location }
@@ -150,21 +149,9 @@ fn warnings(call: Call) -> List<Text> {
   match call.condition {
     :whole => {}
     :cut_short => found.push("the message was cut short")
-    :malformed(problem) => found.push("the message is malformed: {explain_problem(problem)}")
-    :false_boundary =>
-      found.push("the message is malformed: a line begins with a boundary but isn't one")
+    :malformed(defect) => found.push("the message is malformed: {defect.describe()}")
     :several_messages => found.push("the file holds more messages, which weren't routed")
   }
 
   found
-}
-
-// The library's own words give the names of its limits, and not their values.
-fn explain_problem(problem: mime.RecoverableError) -> Text {
-  match problem {
-    :too_deep => "parts are nested more than 100 deep"
-    :too_many_parts => "it has more than 10,000 parts"
-    :header_too_long => "a header is longer than 1 MiB, or a boundary doesn't fit on a line"
-    else => "{problem}"
-  }
 }

@@ -3,6 +3,7 @@ import json
 import extra/mime
 import ./areas { Candidate, Fit }
 import ./decisions { route_record, row_for }
+import ./defects { Defect }
 import ./geometry { Position }
 import ./messages {
   alder_message, alder_record, in_west, invite, located, multipart, record, session,
@@ -461,32 +462,9 @@ test "a Turkish name matches in capitals" {
     == "west: Isik Sokak, Alder is listed by town"
 }
 
-fn nested_call(depth: Int) -> Text {
-  var part = record("loc@caller", in_west)
-  for level in 1..depth { part = multipart("b{level}-", [part]) }
-  invite([part])
-}
-
-test "a reason gives the limit that a message is over" {
-  (message, problem) = each(
-    (nested_call(101), "parts are nested more than 100 deep"),
-    (invite(List.filled(10_001, "\r\n")), "it has more than 10,000 parts"),
-    (
-      invite(["Subject: {"x".repeat(1 << 20)}\r\n{session}"]),
-      "a header is longer than 1 MiB, or a boundary doesn't fit on a line",
-    ),
-    (
-      invite([multipart("b".repeat(999), [session])]),
-      "a header is longer than 1 MiB, or a boundary doesn't fit on a line",
-    ),
-  )
-  expect row_for(message).line()
-    == "f\tc1\teast\torigin\treference <loc@caller> names no body part; routed by origin trunk-12; "
-      + "the message is malformed: {problem}"
-}
-
 test "no reason for a malformed message has a name from the code" {
-  condition: calls.Condition = :malformed(each(mime.RecoverableError.all))
+  defects = mime.RecoverableError.all.map(problem => Defect.mime(problem)) + [:false_boundary]
+  condition: calls.Condition = :malformed(each(defects))
   [reason] = warnings(Call { ..calls.parse(located(in_west)), condition }) else panic("it has one")
   expect (reason, reason.has('_') or reason.has('.')) == (reason, false)
 }

@@ -114,9 +114,7 @@ fn resolve_reference(call: Call) -> Location {
   named = call.parts.filter(part => part.ids.has(id))
   if named.is_empty() { fail Fallback.names_no_part }
   if named.size > 1 { fail Fallback.names_several_parts(named.size) }
-  if call.condition is :malformed(_) | :false_boundary | :several_messages {
-    fail Fallback.parts_may_be_hidden
-  }
+  if call.condition is :malformed(_) | :several_messages { fail Fallback.parts_may_be_hidden }
 
   match named[0].content {
     :location(location) => location

@@ -5,7 +5,7 @@ test "a stray line in the header doesn't disturb the fields around it" {
   field = each("Call-ID", "Origin", "Geolocation", "Content-Type: multi")
   stray = each("oops", "oops\r\n and more", "not a: field")
   expect parse(alder_message.replace(field, "{stray}\r\n{field}"))
-    == Call { ..alder_call(), condition: :malformed(:stray_line) }
+    == Call { ..alder_call(), condition: :malformed(:mime(:stray_line)) }
 }
 
 test "a capture with no request line keeps its first field" {
