@@ -1,8 +1,7 @@
 // Reads a captured call setup message. Any bytes give a Call, which holds whatever could be read.
-import unicode
 import extra/mime
+import ./cut_records
 import ./defects { Defect }
-import ./geometry { Position }
 import ./multiparts
 import ./records { Flaw, Location }
 import ./references { Reference }
@@ -88,27 +87,17 @@ fn has_closed_body(capture: [u8]) -> Bool {
 
 fn read_body(message: Message) -> (List<BodyPart>, Condition) {
   entity = message.mime_entity()
-  parsed = without_cut_field_name(entity)
-  (root, problems) = mime.parse(parsed, defects.limits)
-  tail = Tail { last_line: entity[last_line_start(entity)..], unparsed: entity[parsed.size..] }
+  (root, problems) = mime.parse(without_cut_field_name(entity), defects.limits)
   var parts = List<BodyPart>()
-  collect_parts(root, :capture_end, tail, edit parts)
+  collect_parts(root, root, entity, edit parts)
   (parts, condition_of(message, parts, problems, multiparts.has_false_boundary(entity, root)))
 }
 
 // A cut in the middle of a field's name would make a short body look like a malformed one. Any
 // other last line is kept, since it may be a boundary or the rest of a folded Content-ID.
-fn without_cut_field_name(body: [u8]) -> [u8] {
-  last_line_at = last_line_start(body)
-  if is_cut_name(body[last_line_at..].trim_end()) { body[..last_line_at] } else { body }
-}
-
-fn is_cut_name(line: [u8]) -> Bool {
-  line.all(byte => sip.token_bytes.has(byte)) and not line.starts_with("--")
-}
-
-fn last_line_start(bytes: [u8]) -> Int {
-  if bytes.find_last('\n') is some(at) { at + 1 } else { 0 }
+fn without_cut_field_name(entity: [u8]) -> [u8] {
+  last_line_at = if entity.find_last('\n') is some(at) { at + 1 } else { 0 }
+  if sip.is_cut_name(entity[last_line_at..].trim_end()) { entity[..last_line_at] } else { entity }
 }
 
 fn condition_of(
@@ -131,14 +120,8 @@ fn condition_of(
   if problems.is_empty() and not has_cut_part { :whole } else { :cut_short }
 }
 
-// What follows a part. A boundary is `cut` if the capture ends in the start of its line.
-type Ending = own_boundary | outer_boundary | cut_own_boundary | cut_outer_boundary | capture_end
-
-// The end of the capture: what follows its last line feed, and what the parser wasn't given.
-type Tail { last_line: [u8], unparsed: [u8] }
-
 // Nested multiparts are searched too. An attached message isn't, since its parts are its own.
-fn collect_parts(parent: mime.Part, parent_ending: Ending, tail: Tail, edit found: List<BodyPart>) {
+fn collect_parts(parent: mime.Part, root: mime.Part, entity: [u8], edit found: List<BodyPart>) {
   claim if (old found).all(part => gives_no_cut_address(part)) {
     found.all(part => gives_no_cut_address(part))
   }
@@ -146,22 +129,10 @@ fn collect_parts(parent: mime.Part, parent_ending: Ending, tail: Tail, edit foun
   if not parent.is_multipart { return }
   for part in parent.parts {
     is_cut_short = part.end == parent.end
-    ending = if is_cut_short { cut_ending(parent, parent_ending, tail) } else { :own_boundary }
-    found.push(BodyPart {
-      ids: content_ids(part),
-      content: read_content(part, ending, tail),
-      is_cut_short,
-    })
-
-    collect_parts(part, ending, tail, edit found)
+    content = if is_cut_short { read_cut_record(part, root, entity) } else { read_record(part) }
+    found.push(BodyPart { ids: content_ids(part), content, is_cut_short })
+    collect_parts(part, root, entity, edit found)
   }
-}
-
-// The ending of a part that runs to the end of its multipart, `parent`.
-fn cut_ending(parent: mime.Part, parent_ending: Ending, tail: Tail) -> Ending {
-  if parent_ending is :own_boundary | :outer_boundary { return :outer_boundary }
-  if multiparts.starts_boundary_line(tail.last_line, parent) { return :cut_own_boundary }
-  if parent_ending is :capture_end { :capture_end } else { :cut_outer_boundary }
 }
 
 fn content_ids(part: mime.Part) -> List<Text> {
@@ -188,11 +159,9 @@ fn without_open_comment(value: [u8]) -> [u8] {
   if opened.first() is some(at) { value.first_items(at) } else { value }
 }
 
-fn read_content(part: mime.Part, ending: Ending, tail: Tail) -> Content {
-  if ending is :own_boundary { return read_record(part) }
-
-  // Whatever else is wrong with a part that was cut short, the cut may be to blame.
-  position = read_cut_position(part, ending, tail) else return :flawed(:cut_short)
+// Whatever else is wrong with a part that was cut short, the cut may be to blame.
+fn read_cut_record(part: mime.Part, root: mime.Part, entity: [u8]) -> Content {
+  position = cut_records.read_position(part, root, entity) else return :flawed(:cut_short)
   :location(:position(position))
 }
 
@@ -202,31 +171,4 @@ fn read_record(part: mime.Part) -> Content {
   text = part.text_strict() catch _ { return :flawed(:undecodable) }
   location = records.parse(text) catch flaw { return :flawed(flaw) }
   :location(location)
-}
-
-fn read_cut_position(part: mime.Part, ending: Ending, tail: Tail) -> Position? {
-  if part.headers.content_type() != records.content_type { return none }
-
-  // It's parsed again, since the first pass may have lost its last line or kept a cut boundary.
-  unparsed = if ending is :outer_boundary { [] } else { tail.unparsed }
-  bytes = concat([part.headers.raw, part.body, unparsed])
-  has_cut_boundary = ending is :cut_own_boundary | :cut_outer_boundary
-  captured = if has_cut_boundary { without_boundary_line(bytes) } else { bytes[..] }
-  (record, problems) = mime.parse(captured.trim_partial_char(), defects.limits)
-  if not problems.is_empty() { return none }
-  text = record.text_strict() catch _ { return none }
-  if ending is :cut_own_boundary { return records.position_in(text) }  // None of it was lost.
-  records.position_before_cut(without_cut_record_name(text))
-}
-
-// A record has no folded lines, so unlike a header's name, this one may have white space in front.
-fn without_cut_record_name(text: Str) -> Str {
-  last_line = text.cut_last('\n').1 else text
-  if is_cut_name(unicode.trim(last_line)) { text.trim_suffix(last_line) } else { text }
-}
-
-// The line ending before a boundary belongs to it, so it doesn't show that a part's line had ended.
-fn without_boundary_line(bytes: [u8]) -> [u8] {
-  (before, _) = bytes.cut_last('\n')
-  before.strip_suffix("\r") else before
 }

@@ -11,14 +11,6 @@ pub fn has_false_boundary(entity: [u8], root: mime.Part) -> Bool {
   search(root, edit lines)
 }
 
-// Whether `line`, which a capture ends in, may be the start of one of this multipart's boundary
-// lines.
-pub fn starts_boundary_line(line: [u8], multipart: mime.Part) -> Bool {
-  if not line.starts_with("-") { return false }
-  padded = boundary_of(multipart.headers) else return false
-  concat(["--", padded.trim_end_chars(blanks), "--"]).starts_with(line)
-}
-
 // A last line with no line ending is left out. It may be a cut boundary, and no part follows it.
 fn dash_lines(entity: [u8]) -> List<DashLine> {
   var lines = List<DashLine>(), rest = entity
@@ -41,8 +33,7 @@ fn search(part: mime.Part, edit lines: [DashLine]) -> Bool {
   }
 
   if not part.is_multipart { return false }
-  padded = boundary_of(part.headers) else return true  // Then any line might hide a part.
-  boundary = padded.trim_end_chars(blanks)
+  boundary = boundary_of(part) else return true  // Then any line might hide a part.
   first = lines.partition_point(line => line.at < part.body_start)
   var is_closed = false
   for edit line in lines[first..] {
@@ -65,10 +56,16 @@ fn is_padding(rest: [u8]) -> Bool {
 
 const blanks = ascii_set(" \t")
 
+// The boundary that the parser found this multipart's parts by. It's none if that can't be known.
+pub fn boundary_of(multipart: mime.Part) -> List<u8>? {
+  padded = try boundary_parameter(multipart.headers)
+  copy padded.trim_end_chars(blanks)
+}
+
 // The parser matches a plain `boundary=` by the bytes that were sent, and only without one does it
 // decode the forms with a `*`. `param_lossy` prefers those, and decodes charsets and `=?` words, so
 // it's first asked with all of that escaped.
-fn boundary_of(headers: mime.Headers) -> List<u8>? {
+fn boundary_parameter(headers: mime.Headers) -> List<u8>? {
   field = try headers.fields().first_where(field => field.name.equals_no_case_ascii("content-type"))
   value = field.unfolded_value()
   escaped = mime.Headers.parse("Content-Type: {value.percent_encode(keep: never_decoded)}\r\n")

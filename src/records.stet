@@ -38,21 +38,6 @@ pub fn parse(text: Str) -> Location {
   :address(Address(town, fields.get(:street) else "", fields.get(:number) else ""))
 }
 
-// Reads the start of a record whose end may be lost. An address isn't taken from it, since a lost
-// line may have had the street, or a position.
-pub fn position_before_cut(text: Str) -> Position? {
-  position = try position_in(text)
-
-  // In a line that hasn't ended, a longitude of -12 may be the start of -122.5.
-  ended_lines = if text.ends_with("\r") { text } else { text.cut_last('\n').0 }
-  if position_in(ended_lines) == position { position } else { none }
-}
-
-pub fn position_in(text: Str) -> Position? {
-  location = parse(text) catch _ { return none }
-  if location is :position(position) { position } else { none }
-}
-
 // Leaves out the fields that are blank, and those that routing doesn't use.
 fn read_fields(text: Str) -> Map<Field, Text> {
   var fields = Map<Field, Text>()

@@ -43,6 +43,11 @@ fn starts_field(line: [u8]) -> Bool {
   not name.is_empty() and name.all(byte => byte is '!'..='~')
 }
 
+// Whether a line that a capture ends in may be the start of a field's name, and not of a boundary.
+pub fn is_cut_name(line: [u8]) -> Bool {
+  line.all(byte => token_bytes.has(byte)) and not line.starts_with("--")
+}
+
 // SIP lets some names be shortened, which MIME doesn't. A short name is the same field as its long
 // one, so whichever comes first counts.
 fn with_long_name(line: [u8]) -> List<u8> {
