@@ -26,3 +26,8 @@ pub fn route_record(fields: Str, routes: RoutingTable = example_table) -> Text {
 pub fn by_origin(fallback: Fallback) -> Decision {
   Decision { point: "east", basis: :by_origin(fallback) }
 }
+
+// The line for a call whose record is `in_west`, if it's cut but can still be used.
+pub const cut_in_west =
+  "f\tc1\twest\tlocation\tlatitude 45.2, longitude -122.8 is inside its area; "
+    + "the message was cut short"

@@ -46,3 +46,11 @@ pub fn alder_call() -> Call {
     condition: :whole,
   }
 }
+
+// A call whose capture ends with these bytes of its record.
+pub fn cut_after(fields: Str) -> Text { located(fields).trim_suffix("\r\n\r\n--outer--\r\n") }
+
+// A call whose inner multipart ends with these bytes of its record, though the outer one goes on.
+pub fn wrapped_after(fields: Str) -> Text {
+  invite([multipart("inner", [record("loc@caller", fields)]).trim_suffix("\r\n\r\n--inner--\r\n")])
+}

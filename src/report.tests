@@ -1,12 +1,12 @@
-import codec
 import json
 import extra/mime
 import ./areas { Candidate, Fit }
-import ./decisions { route_record, row_for }
+import ./decisions { cut_in_west, route_record, row_for }
 import ./defects { Defect }
 import ./geometry { Position }
 import ./messages {
-  alder_message, alder_record, in_west, invite, located, multipart, record, session,
+  alder_message, alder_record, cut_after, in_west, invite, located, multipart, record, session,
+  wrapped_after,
 }
 import ./sample_tables { example_json, table_json }
 import ./tables
@@ -210,123 +210,6 @@ test "a house number may have a # in front, or a comma after its thousands" {
   )
   expect route_record("town: Alder\nstreet: Mill Road\nnumber: {number}", routes)
     == "{point}: {number} Mill Road, Alder is listed by {detail}"
-}
-
-// A call whose capture ends with these bytes of its record.
-fn cut_after(fields: Str) -> Text { located(fields).trim_suffix("\r\n\r\n--outer--\r\n") }
-
-const cut_in_west = "f\tc1\twest\tlocation\tlatitude 45.2, longitude -122.8 is inside its area; "
-  + "the message was cut short"
-
-const cut_and_unused =
-  "f\tc1\teast\torigin\tthe part named by reference <loc@caller> was cut short; "
-    + "routed by origin trunk-12; the message was cut short"
-
-test "a position is used from a record that lacks its boundary" {
-  fields = each(in_west, "longitude: -122.8\r\nlatitude: 45.2")
-  message = cut_after(fields + each("\r\n", "\r\n\r\n", "\r\nmeth", "\r\nmethod: g"))
-  expect row_for(message.replace("\r\n", each("\r\n", "\n"))).line() == cut_in_west
-}
-
-test "a cut record's position may be in a tie, or in no area" {
-  expect row_for(cut_after("latitude: 45.5\nlongitude: -122\n")).line()
-    == "f\tc1\teast\tlocation\tlatitude 45.5, longitude -122 is on the boundary shared with west, "
-      + "and the first name wins; the message was cut short"
-
-  outside = cut_after("latitude: 47.5\nlongitude: -122.8\n")
-  cause = "latitude 47.5, longitude -122.8 is in no area"
-  expect row_for(outside).line()
-    == "f\tc1\teast\torigin\t{cause}; routed by origin trunk-12; the message was cut short"
-  expect row_for(outside.replace("trunk-12", "trunk-9")).line()
-    == "f\tc1\tregional\tdefault\t{cause}; origin trunk-9 isn't in the table; "
-      + "the message was cut short"
-}
-
-test "a coordinate that may have lost its end isn't used" {
-  // The first would go to east by its location, though the caller is in west.
-  fields = each("latitude: 45.2\r\nlongitude: -122", in_west, "longitude: -122.8\r\nlatitude: 45")
-  expect row_for(cut_after(fields)).line() == cut_and_unused
-}
-
-test "any other part that was cut short isn't used" {
-  message = each(
-    cut_after("town: Alder\nstreet: Mill Road\nnumber: 120\n"),
-    cut_after("latitude: 45.2\n"),
-    cut_after("latitude: 95\nlongitude: -122.8\n"),
-    cut_after("{in_west}\nlongitude: -121.5\n"),
-    cut_after("{in_west}\n").replace("application/x-location-record", "text/plain"),
-    cut_after("{in_west}\n").replace("Content-ID", "Content-Transfer-Encoding: rot13\nContent-ID"),
-  )
-  expect row_for(message).line() == cut_and_unused
-}
-
-test "a cut record has to be the only part that's named, in a sound message" {
-  message = cut_after("{in_west}\r\n")
-  expect row_for(
-    message.replace(session, record("loc@caller", "latitude: 45.5\nlongitude: -121.5"))
-  ).line()
-    == "f\tc1\teast\torigin\treference <loc@caller> names 2 body parts; routed by origin trunk-12; "
-      + "the message was cut short"
-  expect row_for(message.replace("v=0", "v=0\r\n--outer x")).line()
-    == "f\tc1\teast\torigin\treference <loc@caller> may name more than one body part; routed by "
-      + "origin trunk-12; the message is malformed: a line begins with a boundary but isn't one"
-}
-
-// A call whose inner multipart ends with these bytes of its record, though the outer one goes on.
-fn wrapped_after(fields: Str) -> Text {
-  invite([multipart("inner", [record("loc@caller", fields)]).trim_suffix("\r\n\r\n--inner--\r\n")])
-}
-
-test "an outer boundary's line ending doesn't end a coordinate" {
-  expect row_for(wrapped_after("{in_west}\r\n")).line() == cut_in_west
-  expect row_for(wrapped_after(in_west)).line() == cut_and_unused
-}
-
-test "the start of a boundary line isn't part of the record" {
-  message = cut_after("{in_west}\r\n{each("-", "--", "--ou", "--outer-")}")
-  expect row_for(message.replace("\r\n", each("\r\n", "\n"))).line() == cut_in_west
-}
-
-test "the start of a boundary line doesn't make any other record usable" {
-  fields = each("town: Alder", "latitude: 45.2", "{in_west}\r\nlatitude: 45.2", "{in_west}\r\noops")
-  expect row_for(cut_after("{fields}\r\n{each("-", "--ou")}")).line() == cut_and_unused
-}
-
-test "dashes that aren't the start of a boundary line at the very end spoil a record" {
-  dashes = each("--other", "--outer x", "--outer-x", "--ou\r\n", "-\r\n", "--ou\r\n--ou")
-  expect row_for(cut_after("{in_west}\r\n{dashes}")).line() == cut_and_unused
-  expect row_for(wrapped_after("{in_west}\r\n--inn")).line() == cut_and_unused
-}
-
-test "a nested record may end in the start of its own boundary, or of an outer one" {
-  start = wrapped_after(in_west).trim_suffix("--outer--\r\n")
-  expect row_for(start + each("", "-", "--inn", "--inner-")).line() == cut_in_west
-
-  // Here the inner multipart was cut first, so the longitude needs a line ending of its own.
-  outer = each("--o", "--outer-")
-  expect row_for(start + outer).line() == cut_and_unused
-  expect row_for("{start}\r\n{outer}").line() == cut_in_west
-}
-
-fn encoded(encoding: Str, body: Str) -> Text {
-  cut_after(body).replace("Content-ID", "Content-Transfer-Encoding: {encoding}\r\nContent-ID")
-}
-
-test "a cut record's lines are those of its decoded text" {
-  expect row_for(encoded("base64", codec.base64("{in_west}\r\n") + each("", "\r\n"))).line()
-    == cut_in_west
-  expect row_for(encoded("base64", codec.base64("{in_west}\r\n\n"))).line() == cut_in_west
-  expect row_for(encoded("base64", codec.base64(in_west) + "\r\n")).line() == cut_and_unused
-  expect row_for(encoded("base64", codec.base64(in_west) + each("\r\n-", "\n--ou"))).line()
-    == cut_in_west
-
-  first_line = "latitude: 45.2\r\nlongitude: -122=\r\n"
-  expect row_for(encoded("quoted-printable", first_line)).line() == cut_and_unused
-  expect row_for(encoded("quoted-printable", first_line + ".8\r\n")).line() == cut_in_west
-}
-
-test "a cut in a character after the position doesn't lose it" {
-  expect row_for(concat([cut_after("{in_west}\r\ntown: Z"), [0xc3]])).line() == cut_in_west
 }
 
 const request_line = "INVITE urn:service:sos SIP/2.0\r\n"

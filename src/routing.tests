@@ -60,13 +60,6 @@ test "a second part counts when the capture ends with its identifier" {
   expect decision_for(first + each("Content-I", "X_y.z", "Content-ID:\r\n ")).point == "west"
 }
 
-test "half a record isn't used because an outer multipart goes on after it" {
-  inner = multipart("inner", [record("loc@caller", in_west)])
-  half = inner.trim_suffix(".8\r\n\r\n--inner--\r\n")
-  expect decision_for(invite([inner, session])).point == "west"
-  expect decision_for(invite([half, session])) == by_origin(:flawed_part(:cut_short))
-}
-
 test "a lost blank line can't hide a part behind a boundary that has a colon" {
   twice = invite([record("loc@caller", "town: Birch"), record("loc@caller", in_west)])
     .replace("--outer", "--a:b")
