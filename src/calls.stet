@@ -5,8 +5,8 @@ import ./defects { Defect }
 import ./multiparts
 import ./records { Flaw, Location }
 import ./references { Reference }
+import ./second_messages
 import ./sip { Message }
-import ./start_lines
 
 pub type Content = location(Location) | flawed(Flaw)
 
@@ -37,52 +37,20 @@ pub fn parse(capture: [u8]) -> Call {
   claim if result.parts.any(part => part.is_cut_short) { result.condition is not :whole }
 
   file = capture.trim_start()
-  before_next = cut_at_next_message(file)
-  has_several = before_next is not none or start_lines.after_timestamp(file) is not none
+  before_next = second_messages.cut_off(file)
   message = sip.split(before_next else file)
   headers = mime.Headers.parse(message.header)
   (reference, has_several_references) = references.read(headers)
   (parts, condition) = read_body(message)
   Call {
-    is_invite: start_lines.is_invite(message.first_line),
+    is_invite: second_messages.is_invite(message.first_line),
     id: sip.field_text(headers, "call-id"),
     origin: sip.field_text(headers, "origin"),
     reference,
     has_several_references,
     parts,
-    condition: if has_several { :several_messages } else { condition },
+    condition: if before_next is not none { :several_messages } else { condition },
   }
-}
-
-// If another message follows the call, returns the capture as if it were cut in the line where that
-// one begins. So the header leaves out that line, and any field that it continues.
-fn cut_at_next_message(capture: [u8]) -> [u8]? {
-  // The call may be cut in its own request line, so the search begins after its method.
-  call = start_lines.after_timestamp(capture) else capture
-  rest = call.strip_prefix("INVITE ") else call[call.find_or_end('\n')..]
-  from = capture.size - rest.size
-  own = try cut_in_line(capture, from, start_lines.is_start_line)
-  if has_closed_body(own) { cut_in_line(capture, from, start_lines.is_invite) } else { own }
-}
-
-// Cuts the capture just before the line feed of the first wanted line, looking from `from` on.
-fn cut_in_line(capture: [u8], from: Size, is_wanted: fn([u8]) -> Bool) -> [u8]? {
-  var start: Int = from
-  while start < capture.size {
-    end = start + capture[start..].find_or_end('\n')
-    if is_wanted(capture[start..end]) { return capture[..end] }
-    start = end + 1
-  }
-
-  none
-}
-
-// Whether the message's own multipart has its closing boundary.
-fn has_closed_body(capture: [u8]) -> Bool {
-  entity = sip.split(capture).mime_entity()
-  (root, problems) = mime.parse(entity, defects.limits)
-  has_no_boundary = root.parts.is_empty() and problems.has(:boundary_not_found)
-  root.is_multipart and not has_no_boundary and not problems.has(:missing_final_boundary)
 }
 
 fn read_body(message: Message) -> (List<BodyPart>, Condition) {
