@@ -29,9 +29,9 @@ table Id | text: Str {
 type Kind = session | address | position | multipart
 
 // A multipart holds the next part. Any other part ends this many of the multiparts that it's in.
-data Part { kind: Kind, id: (Id, Spelling)?, ends: Depth }
+pub data Part { kind: Kind, id: (Id, Spelling)?, ends: Depth }
 type Depth = Int where 0 <= it <= 2
-type Parts = List<Part> where it.size <= 4
+pub type Parts = List<Part> where it.size <= 4
 
 // How many bytes have to be captured for a part's identifier, for its text without the last line
 // ending, and for the part to be whole.
@@ -103,6 +103,8 @@ fn Sample.of(parts: [Part], newline: Str) -> Sample {
   while sample.open > 0 { sample.write_boundary(is_last: true) }
   sample
 }
+
+pub fn whole_text(parts: [Part], newline: Str) -> Text { Sample.of(parts, newline).text }
 
 fn Sample.condition_at(self, size: Int) -> Condition {
   if size == @text.size { return :whole }
@@ -190,58 +192,4 @@ test "a body that was cut and then wrapped gives no half record" (parts: Parts, 
       expect call.condition == :cut_short
     }
   }
-}
-
-// The ways in which the next message in a file may begin.
-table Start | line: Str {
-  invite    | "INVITE urn:service:sos SIP/2.0"
-  message   | "MESSAGE urn:service:sos SIP/2.0"
-  extension | "x-Note2  sips:psap@net\tsip/2.0 "
-  progress  | "SIP/2.0 183 Session Progress"
-  no_phrase | "sip/2.0\t603"
-}
-
-// Another caller's message, with the same boundary as a sample.
-fn next_message(start: Start, newline: Str) -> Text {
-  header = "{start.line}\nCall-ID: c2\nOrigin: trunk-1\nGeolocation: <cid:other>\n"
-  part = "Content-Type: application/x-location-record\nContent-ID: <other>\n\ntown: Birch"
-  "{header}Content-Type: multipart/mixed; boundary=b1\n\n--b1\n{part}\n--b1--\n".replace(
-    "\n",
-    newline,
-  )
-}
-
-fn call_text(parts: [Part], newline: Str) -> Text {
-  fields = "SIP/2.0\nCall-ID: c1\nOrigin: cell\n 17\nGeolocation: <cid:loc@a>"
-  Sample.of(parts, newline).text.replace("SIP/2.0", fields.replace("\n", newline))
-}
-
-test "wherever a call is cut, the next message is noticed and adds nothing to it" (
-  parts: Parts,
-  start: Start,
-  has_cr: Bool,
-  has_timestamp: Bool,
-) {
-  newline = if has_cr { "\r\n" } else { "\n" }
-  (text, next) = (call_text(parts, newline), next_message(start, newline))
-  timestamp = if has_timestamp { "2027-01-07 10:00:00 UDP{newline}" } else { "" }
-  for size in "INVITE ".size..=text.size {
-    (alone, call) = (calls.parse(text[..size]), calls.parse(timestamp + text[..size] + next))
-    expect (size, call.condition) == (size, :several_messages)
-    expect (size, call.id, call.origin, call.reference, call.has_several_references)
-      == (size, alone.id, alone.origin, alone.reference, false)
-    expect not call.parts.any(part => part.ids.has("other"))
-  }
-}
-
-test "after the closing boundary, just an INVITE begins a second message" (
-  parts: Parts,
-  starts: List<Start>,
-  has_cr: Bool,
-) {
-  newline = if has_cr { "\r\n" } else { "\n" }
-  text = call_text(parts, newline) + newline
-  later = starts.map(start => next_message(start, newline).replace("b1", "c1")).join("")
-  condition: Condition = if starts.has(:invite) { :several_messages } else { :whole }
-  expect calls.parse(text + later) == calls.Call { ..calls.parse(text), condition }
 }

@@ -212,57 +212,6 @@ test "a house number may have a # in front, or a comma after its thousands" {
     == "{point}: {number} Mill Road, Alder is listed by {detail}"
 }
 
-const request_line = "INVITE urn:service:sos SIP/2.0\r\n"
-const has_more = "the file holds more messages, which weren't routed"
-
-const fell_back_for_more = "f\tc1\teast\torigin\treference <loc@caller> may name more than one "
-  + "body part; routed by origin trunk-12"
-
-// Another caller's message, whose position and origin are both west's.
-fn other_caller(method: Str) -> Text {
-  located(in_west).replace("INVITE", method).replace("c1", "c2").replace("trunk-12", "trunk-1")
-}
-
-test "a call that's cut in its header takes nothing from the next message" {
-  next = other_caller(each("MESSAGE", "INVITE"))
-  start = "{request_line}Call-ID: c1\r\n"
-  cause = "there is no location reference"
-  expect row_for("{start}Origin: trunk-12\r\nVia: SIP/2.0/UDP gw{next}").line()
-    == "f\tc1\teast\torigin\t{cause}; routed by origin trunk-12; {has_more}"
-  expect row_for(start + each("", "Origin: trunk-1") + next).line()
-    == "f\tc1\tregional\tdefault\t{cause}; the call has no origin; {has_more}"
-}
-
-test "the next message's boundary doesn't make a cut address whole" {
-  start_line =
-    each("UPDATE sip:psap@net SIP/2.0\r\n", "street: TermSIP/2.0 183 Session Progress\r\n")
-  message = cut_after("town: Alder\r\n{start_line}Call-ID: c1\r\n{multipart("outer", [session])}")
-  expect row_for(message).line() == "{fell_back_for_more}; {has_more}"
-  expect row_for(message).may_have_missed_a_call
-}
-
-test "a whole call may be followed by its answer, and may mention SIP in its header" {
-  answer = "SIP/2.0 200 OK\r\nCall-ID: c1\r\n\r\nACK urn:service:sos SIP/2.0\r\nCall-ID: c1\r\n\r\n"
-  mentions = "Via: SIP/2.0/UDP gw.example:5060\r\nAllow: INVITE, ACK, UPDATE\r\n"
-    + "Subject: test of SIP/2.0\r\nOrigin:"
-  message = located(in_west)
-  expect row_for(each(message + answer, message.replace("Origin:", mentions))).line()
-    == "f\tc1\twest\tlocation\tlatitude 45.2, longitude -122.8 is inside its area"
-}
-
-test "a call with a timestamp on the line before it keeps its origin" {
-  timestamp = each(
-    "2027-01-07 10:00:00 UDP",
-    "2027-01-07T10:00:00Z",
-    "[10:00:00.123] from 10.0.0.1:5060",
-    "Thu Jan  7 10:00:00 2027",
-    "1799316000",
-    "Time: 10:00",
-  )
-  expect row_for("{timestamp}\r\n{located(in_west)}").line()
-    == "{fell_back_for_more}; the first line isn't an INVITE; {has_more}"
-}
-
 test "a no-break space beside a record's name or value loses nothing" {
   (fields, routed) = each(
     ("street: Mill Road\nnumber:\u{a0}120", "east: 120 Mill Road, Alder is listed by house number"),

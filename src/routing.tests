@@ -139,16 +139,3 @@ test "an escaped parenthesis in a comment doesn't hide a second part" {
   expect decision_for(invite([record("loc@caller", in_west), second]))
     == by_origin(:names_several_parts(2))
 }
-
-test "a mention of INVITE in a subject isn't a second call" {
-  message = invite([session, record("loc@caller", in_west)])
-  expect decision_for(
-    message.replace("Origin:", "Subject: test INVITE over SIP/2.0\r\nOrigin:")
-  ).point == "west"
-}
-
-test "a second call isn't missed for writing its version in lower case" {
-  message = invite([record("loc@caller", in_west)])
-  second = message.replace("SIP/2.0", "sip/2.0").replace("outer", "other")
-  expect calls.parse(message + second).condition == :several_messages
-}
