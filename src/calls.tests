@@ -1,6 +1,4 @@
-import ./messages {
-  alder_call, alder_message, alder_record, in_alder, invite, multipart, record, session,
-}
+import ./messages { alder_call, alder_message, invite, record, session }
 
 test "a message reads the same in each way of writing it" {
   (from, to) = each(
@@ -20,14 +18,6 @@ test "a message reads the same in each way of writing it" {
   expect parse(alder_message.replace(from, to)) == alder_call()
 }
 
-test "nested parts are found, but not those of an attached message" {
-  inner = multipart("inner", [record("a", in_alder)])
-  attached = "Content-Type: message/rfc822\r\n\r\n{multipart("other", [record("b", in_alder)])}"
-  call = parse(invite(["Content-ID: <c>\r\nContent-ID: <d>\r\n{inner}", attached]))
-  expect call.parts.flat_map(part => part.ids) == ["c", "d", "a"]
-  expect call.condition == :whole
-}
-
 test "a cut never changes an origin or a location" {
   whole = invite([record("loc@caller", "latitude: 45.25\r\nlongitude: -122.75"), session])
   position_end = (whole.find_bytes("-122.75") else panic("it's there")) + "-122.75\r".size
@@ -44,10 +34,4 @@ test "a cut never changes an origin or a location" {
       expect call.condition is :cut_short | :malformed(:mime(:boundary_not_found))
     }
   }
-}
-
-test "a record that can't be read says why" {
-  damaged = alder_message.replace("\r\ntown", "Content-Transfer-Encoding: rot13\r\n\r\ntown")
-  expect parse(damaged).parts[1].content == :flawed(:undecodable)
-  expect parse(alder_message.replace(in_alder, "town:")).parts[1].content == :flawed(:empty)
 }

@@ -1,3 +1,4 @@
+// cuts.tests also checks these rules, on generated bodies that are cut at each byte.
 import codec
 import ./decisions { by_origin, cut_in_west, decision_for, row_for }
 import ./messages { cut_after, in_west, invite, multipart, record, session, wrapped_after }

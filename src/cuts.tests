@@ -1,6 +1,7 @@
 // Builds messages whose parts are known, to check what is found when one is cut at each byte.
 import ./addresses { Address }
-import ./calls { Condition, Content }
+import ./bodies { Condition, Content }
+import ./calls
 import ./geometry { Position }
 
 // The ways of writing a part's identifier, which goes between `before` and `after`.

@@ -1,6 +1,7 @@
 // Builds captured messages for the other tests.
 import ./addresses { Address }
-import ./calls { BodyPart, Call }
+import ./bodies { BodyPart }
+import ./calls { Call }
 
 // A record's fields, for two places that the example's table gives to west.
 pub const in_west = "latitude: 45.2\r\nlongitude: -122.8"

@@ -1,6 +1,7 @@
 import json
 import extra/mime
 import ./areas { Candidate, Fit }
+import ./bodies { Condition }
 import ./decisions { cut_in_west, route_record, row_for }
 import ./defects { Defect }
 import ./geometry { Position }
@@ -296,7 +297,7 @@ test "a Turkish name matches in capitals" {
 
 test "no reason for a malformed message has a name from the code" {
   defects = mime.RecoverableError.all.map(problem => Defect.mime(problem)) + [:false_boundary]
-  condition: calls.Condition = :malformed(each(defects))
+  condition: Condition = :malformed(each(defects))
   [reason] = warnings(Call { ..calls.parse(located(in_west)), condition }) else panic("it has one")
   expect (reason, reason.has('_') or reason.has('.')) == (reason, false)
 }

@@ -1,6 +1,6 @@
 // Decides where a call goes, and why.
 import ./areas { Choice }
-import ./calls { BodyPart, Call }
+import ./calls { Call }
 import ./records { Flaw, Location }
 import ./tables { RoutingTable }
 

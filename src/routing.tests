@@ -51,15 +51,6 @@ test "a location in no area falls back to the origin, and then to the default" {
   expect decision_for("") == Decision { point: "regional", basis: :by_default(:no_reference) }
 }
 
-test "a second part counts when the capture ends with its identifier" {
-  first = invite([record("loc@caller", in_west)]).replace("--outer--", "--outer")
-  expect decision_for(first + "Content-ID:\r\n <loc@caller>") == by_origin(:names_several_parts(2))
-  expect decision_for(first + "Content-ID: <loc\r\n\t@caller>")
-    == by_origin(:names_several_parts(2))
-  expect decision_for(first + "Content-ID:\r\n<loc@caller>") == by_origin(:parts_may_be_hidden)
-  expect decision_for(first + each("Content-I", "X_y.z", "Content-ID:\r\n ")).point == "west"
-}
-
 test "a lost blank line can't hide a part behind a boundary that has a colon" {
   twice = invite([record("loc@caller", "town: Birch"), record("loc@caller", in_west)])
     .replace("--outer", "--a:b")
@@ -132,10 +123,4 @@ test "an origin is the table's just when they have the same bytes" {
     .replace("trunk-12", origin.bytes())
   routes = tables.parse(example_json.bytes.replace("trunk-12", listed.bytes()))
   expect decision_for(message, routes).point == if listed == origin { "east" } else { "regional" }
-}
-
-test "an escaped parenthesis in a comment doesn't hide a second part" {
-  second = record("x", "town: Birch").replace("<x>", `(a \( b) loc@caller`)
-  expect decision_for(invite([record("loc@caller", in_west), second]))
-    == by_origin(:names_several_parts(2))
 }

@@ -1,4 +1,5 @@
-import ./calls { Call, Condition }
+import ./bodies { Condition }
+import ./calls { Call }
 import ./cuts { Part, Parts }
 import ./decisions { decision_for, row_for }
 import ./messages {
