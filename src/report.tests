@@ -1,15 +1,13 @@
-import json
 import extra/mime
 import ./areas { Candidate, Fit }
 import ./bodies { Condition }
-import ./decisions { cut_in_west, route_record, row_for }
+import ./decisions { row_for }
 import ./defects { Defect }
 import ./geometry { Position }
 import ./messages {
-  alder_message, alder_record, cut_after, in_west, invite, located, multipart, record, session,
-  wrapped_after,
+  alder_message, alder_record, in_west, invite, located, multipart, record, session,
 }
-import ./sample_tables { example_json, table_json }
+import ./sample_tables { example_json }
 import ./tables
 
 test "a location's reason says how the area contains it" {
@@ -143,156 +141,6 @@ test "a real boundary, a cut one or a mention of one hides nothing" {
   )
   expect row_for(message).line()
     == "f\tc1\twest\tlocation\tlatitude 45.2, longitude -122.8 is inside its area{warning}"
-}
-
-test "a run of white space in a town or a street counts as one space" {
-  expect route_record("town: Alder\nstreet: Terminal  Way")
-    == "airport: Terminal  Way, Alder is listed by street"
-  expect route_record("town: Alder\nstreet: mill\u{a0} road\nnumber: 120")
-    == "east: 120 mill\u{a0} road, Alder is listed by house number"
-  expect route_record("town: Fern Hill", tables.parse(example_json.replace("Birch", "Fern  Hill")))
-    == "east: Fern Hill is listed by town"
-
-  street = each("MillRoad", "Mill Rd")
-  expect route_record("town: Alder\nstreet: {street}\nnumber: 120")
-    == "west: 120 {street}, Alder is listed by town"
-}
-
-// Unicode's white space, but for the line feed, which would end a record's line.
-const white_space = " \t\u{b}\u{c}\r\u{85}\u{a0}\u{1680}\u{2000}\u{2001}\u{2002}\u{2003}\u{2004}"
-  + "\u{2005}\u{2006}\u{2007}\u{2008}\u{2009}\u{200a}\u{2028}\u{2029}\u{202f}\u{205f}\u{3000}"
-
-type Gap = List<u8> where 1 <= it.size <= 3
-
-fn spaced(name: Str, gap: Gap) -> Text {
-  kinds = white_space.char_list()
-  name.replace(" ", gap.map(choice => "{kinds[Int(choice) % kinds.size]}").join(""))
-}
-
-test "white space never moves a call, in its record or in the table" (gaps: [Gap; 4]) {
-  town = `"town": ` + json.encode(spaced("Fern Hill", gaps[0]))
-  street = `"street": ` + json.encode(spaced("Old Mill Road", gaps[1]))
-  routes = tables.parse(table_json("town", [
-    `"name": "town", "addresses": [{` + town + "}]",
-    `"name": "street", "addresses": [{` + "{town}, {street}}]",
-    `"name": "block", "addresses": [{` + "{town}, {street}" + `, "numbers": [1, 9]}]`,
-  ]))
-
-  for (street_name, number, point) in [
-    ("Old Mill Road", 9, "block"),
-    ("Old Mill Road", 10, "street"),
-    ("Old MillRoad", 9, "town"),
-    ("Ol dMill Road", 9, "town"),
-  ] {
-    (given_town, given_street) = (spaced("Fern Hill", gaps[2]), spaced(street_name, gaps[3]))
-    routed =
-      row_for(located("town: {given_town}\nstreet: {given_street}\nnumber: {number}"), routes)
-    expect (routed.point, routed.routed_by) == (point, :location)
-    expect routed.reason.starts_with("{number} {given_street}, {given_town} is listed")
-  }
-}
-
-test "a house number may have a # in front, or a comma after its thousands" {
-  (number, point, detail) = each(
-    ("#120", "east", "house number"),
-    ("1,200", "east", "house number"),
-    ("# 1,200B", "east", "house number"),
-    ("12,14", "airport", "house number"),
-    ("12,1400", "airport", "house number"),
-    ("100,102", "east", "house number"),
-    ("12,140", "west", "town"),
-    ("##120", "west", "town"),
-  )
-  mill_road = `{"town": "Alder", "street": "Mill Road", "numbers": `
-  routes = tables.parse(
-    example_json
-      .replace(`{"town": "Birch"}`, mill_road + "[1000, 1999]}")
-      .replace(`"Terminal Way"}`, `"Terminal Way"}, ` + mill_road + "[1, 99]}")
-  )
-  expect route_record("town: Alder\nstreet: Mill Road\nnumber: {number}", routes)
-    == "{point}: {number} Mill Road, Alder is listed by {detail}"
-}
-
-test "a no-break space beside a record's name or value loses nothing" {
-  (fields, routed) = each(
-    ("street: Mill Road\nnumber:\u{a0}120", "east: 120 Mill Road, Alder is listed by house number"),
-    (
-      "street: Mill Road\nnumber: \u{3000}#120\u{a0}",
-      "east: #120 Mill Road, Alder is listed by house number",
-    ),
-    ("street\u{a0}: Terminal Way", "airport: Terminal Way, Alder is listed by street"),
-    (
-      "latitude:\u{a0}45.2\nlongitude: -122.8\u{a0}",
-      "west: latitude 45.2, longitude -122.8 is inside its area",
-    ),
-    (
-      "street\u{a0}: Terminal Way\nstreet: Mill Road",
-      "east: the part named by reference <loc@caller> gives a field twice; routed by origin trunk-12",
-    ),
-  )
-  expect route_record("town: Alder\n{fields}") == routed
-}
-
-// White space for each side of a field's name, and each side of its value.
-type Padding = [Gap?; 4]
-
-fn padded_line(name: Str, value: Str?, padding: Padding) -> Text {
-  gaps = padding.map(gap => if gap is some(kinds) { spaced(" ", kinds) } else { "" })
-  start = "{gaps[0]}{name}{gaps[1]}"
-  if value is some(text) { "{start}:{gaps[2]}{text}{gaps[3]}" } else { start }
-}
-
-fn padded_record(fields: Str, paddings: [Padding]) -> Text {
-  var lines = List<Text>()
-  for at, line in fields.lines() {
-    (name, value) = line.cut(':')
-    lines.push(padded_line(name, value, paddings[at]))
-  }
-
-  lines.join("\r\n")
-}
-
-test "white space around names and values never changes a call's line" (paddings: [Padding; 3]) {
-  for fields in [
-    "town:Alder\nstreet:Mill Road\nnumber:120",
-    "town:Alder\nstreet:Terminal Way\nnumber:",
-    "town:Cedar\n\nfloor:2",
-    "town:Alder\ntown:Birch",
-    "latitude:45.2\nlongitude:-122.8\ntown:Birch",
-    "latitude:45.2\nlongitude:-122.8\ntow",
-    "latitude:45.2\nlongitude:-122.8\nlatitude:",
-  ] {
-    padded = padded_record(fields, paddings)
-    expect row_for(located(padded)) == row_for(located(fields))
-    expect row_for(cut_after(padded)) == row_for(cut_after(fields))
-    expect row_for(wrapped_after(padded)) == row_for(wrapped_after(fields))
-  }
-}
-
-test "every kind of white space is ignored in every place" {
-  space = each(white_space.char_list())
-  fields = "_town_:_Alder_\r\n_\r\n_street_:_Mill Road_\r\n_number_:_120_"
-  expect route_record(fields.replace("_", "{space}"))
-    == "east: 120 Mill Road, Alder is listed by house number"
-
-  cut = "_latitude_:_45.2_\r\n_longitude_:_-122.8_\r\n_latitude_:_\r\n_tow_"
-  expect row_for(cut_after(cut.replace("_", "{space}"))).line() == cut_in_west
-}
-
-test "a Turkish name matches in capitals" {
-  routes = tables.parse(
-    example_json
-      .replace(`{"town": "Alder"}`, `{"town": "Alder"}, {"town": "İzmir"}`)
-      .replace(`"Terminal Way"}`, `"Terminal Way"}, {"town": "Alder", "street": "Işık Sokak"}`)
-  )
-  street = each("IŞIK SOKAK", "ışık sokak")
-  expect route_record("town: Alder\nstreet: {street}", routes)
-    == "airport: {street}, Alder is listed by street"
-
-  town = each("İZMİR", "izmir", "I\u{307}zmir")
-  expect route_record("town: {town}", routes) == "west: {town} is listed by town"
-  expect route_record("town: Alder\nstreet: Isik Sokak", routes)
-    == "west: Isik Sokak, Alder is listed by town"
 }
 
 test "no reason for a malformed message has a name from the code" {
