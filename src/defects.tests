@@ -1,5 +1,5 @@
 import ./calls { parse }
-import ./decisions { row_for }
+import ./decisions { by_origin, decision_for, row_for }
 import ./messages {
   alder_message, alder_record, in_alder, in_west, invite, multipart, record, session,
 }
@@ -71,4 +71,33 @@ test "a reason gives the limit that a message is over" {
   expect row_for(message).line()
     == "f\tc1\teast\torigin\treference <loc@caller> names no body part; routed by origin trunk-12; "
       + "the message is malformed: {problem}"
+}
+
+test "a lost blank line can't hide a part behind a boundary that has a colon" {
+  twice = invite([record("loc@caller", "town: Birch"), record("loc@caller", in_west)])
+    .replace("--outer", "--a:b")
+    .replace("=outer\r\n", "=\"a:b\"\r\n")
+  expect decision_for(twice) == by_origin(:names_several_parts(2))
+  expect decision_for(twice.replace("\"\r\n\r\n", "\"\r\n")) == by_origin(:parts_may_be_hidden)
+}
+
+test "losing a blank line never makes two parts pass for one, whatever the boundary" {
+  // These are the marks that MIME allows in a boundary (RFC 2046).
+  mark = each("'()+_,-./:=? ".char_list())
+  boundary = each("{mark}b", "a{mark}b")
+  records: List<Text> = [record("loc@caller", "town: Birch"), record("loc@caller", in_west)]
+  body = multipart(boundary, records).replace("boundary={boundary}", "boundary=\"{boundary}\"")
+  message = each(invite([body]), invite([]).replace(multipart("outer", []), body))
+  expect decision_for(message) == by_origin(:names_several_parts(2))
+
+  lines = message.lines()
+  for index, line in lines {
+    if not line.is_empty() { continue }
+    damaged = (lines[..index] + lines[index + 1..]).join("\r\n")
+    if parse(damaged).condition is :malformed(_) {
+      expect decision_for(damaged).basis is :by_origin(_)
+    } else {
+      expect decision_for(damaged) == by_origin(:names_several_parts(2))
+    }
+  }
 }

@@ -1,6 +1,6 @@
 // Puts lines that look like boundaries into messages whose multiparts are known.
 import ./decisions { row_for }
-import ./messages { alder_record, invite, multipart, session }
+import ./messages { alder_record, in_west, invite, multipart, record, session }
 
 const routed = "Alder is listed by town"
 
@@ -163,4 +163,32 @@ test "other damage is reported first, but a cut isn't" {
   (before, _) = message.cut_text(" x\r\n")
   expect row_for(before + each(" x", " x\r")).reason == "{routed}; the message was cut short"
   expect row_for(before + each(" x\r\n", " x\n", " x\r\nContent-I")).reason == refused
+}
+
+test "a line that only begins with the boundary can't hide a part" {
+  west = record("loc@caller", in_west)
+  east = record("loc@caller", "latitude: 45.5\r\nlongitude: -121.5")
+  several = "may name more than one body part"
+  (message, cause) = each(
+    (invite([west, "{session}--outer x\r\n{east}"]), several),
+    (invite([west]).replace("--outer\r\n", "--outer x\r\n{east}--outer\r\n"), several),
+    (invite([west]) + "--outerx\r\n{east}", several),
+    (invite(["{session}--outer x\r\n{west}"]), "names no body part"),
+    (invite([multipart("in", [west, "{session}--in x\r\n{east}"])]), several),
+  )
+  expect row_for(message).line()
+    == "f\tc1\teast\torigin\treference <loc@caller> {cause}; routed by origin trunk-12; "
+      + "the message is malformed: a line begins with a boundary but isn't one"
+}
+
+test "a real boundary, a cut one or a mention of one hides nothing" {
+  west = record("loc@caller", in_west)
+  (message, warning) = each(
+    (invite([multipart("outer2", [west])]), ""),
+    (invite([west]).replace("--outer\r", "--outer  \r").replace("--outer--", "--outer-- "), ""),
+    (invite([west, session]).trim_suffix("-\r\n"), "; the message was cut short"),
+    (invite([west, "{session}--oute\r\ns=see --outer x"]), ""),
+  )
+  expect row_for(message).line()
+    == "f\tc1\twest\tlocation\tlatitude 45.2, longitude -122.8 is inside its area{warning}"
 }

@@ -51,35 +51,6 @@ test "a location in no area falls back to the origin, and then to the default" {
   expect decision_for("") == Decision { point: "regional", basis: :by_default(:no_reference) }
 }
 
-test "a lost blank line can't hide a part behind a boundary that has a colon" {
-  twice = invite([record("loc@caller", "town: Birch"), record("loc@caller", in_west)])
-    .replace("--outer", "--a:b")
-    .replace("=outer\r\n", "=\"a:b\"\r\n")
-  expect decision_for(twice) == by_origin(:names_several_parts(2))
-  expect decision_for(twice.replace("\"\r\n\r\n", "\"\r\n")) == by_origin(:parts_may_be_hidden)
-}
-
-test "losing a blank line never makes two parts pass for one, whatever the boundary" {
-  // These are the marks that MIME allows in a boundary (RFC 2046).
-  mark = each("'()+_,-./:=? ".char_list())
-  boundary = each("{mark}b", "a{mark}b")
-  records: List<Text> = [record("loc@caller", "town: Birch"), record("loc@caller", in_west)]
-  body = multipart(boundary, records).replace("boundary={boundary}", "boundary=\"{boundary}\"")
-  message = each(invite([body]), invite([]).replace(multipart("outer", []), body))
-  expect decision_for(message) == by_origin(:names_several_parts(2))
-
-  lines = message.lines()
-  for index, line in lines {
-    if not line.is_empty() { continue }
-    damaged = (lines[..index] + lines[index + 1..]).join("\r\n")
-    if calls.parse(damaged).condition is :malformed(_) {
-      expect decision_for(damaged).basis is :by_origin(_)
-    } else {
-      expect decision_for(damaged) == by_origin(:names_several_parts(2))
-    }
-  }
-}
-
 test "a byte that isn't UTF-8 doesn't pass for another identifier" {
   message = invite([record("loc@caller", in_west)]).replace("cid:loc", "cid:%EF%BF%BD")
   expect decision_for(message.bytes.replace("<loc", ['<', 0xff])) == by_origin(:names_no_part)
