@@ -1,5 +1,6 @@
 // Positions and polygons. Coordinates are whole numbers, so whether a position is on an edge has an
 // exact answer, and two areas that share the edge can't disagree about it.
+import ./holes { hole_has_point_in_outline }
 
 // In ten-millionths of a degree, which is about a centimeter.
 pub type Latitude = Int where -900_000_000 <= it <= 900_000_000
@@ -34,17 +35,17 @@ pub fn Position.describe(self) -> Text {
 pub type Placement = inside | on_boundary | outside
 
 // How a straight edge meets a position, or the ray that runs due east from it.
-type Contact = touches | crosses_ray | misses
+pub type Contact = touches | crosses_ray | misses
 
 // The position is in line with the two ends, and between them.
-spec fn is_on_edge(a: Position, b: Position, position: Position) -> Bool {
+pub spec fn is_on_edge(a: Position, b: Position, position: Position) -> Bool {
   (b.longitude - a.longitude) * (position.latitude - a.latitude)
       == (b.latitude - a.latitude) * (position.longitude - a.longitude)
     and min(a.latitude, b.latitude) <= position.latitude <= max(a.latitude, b.latitude)
     and min(a.longitude, b.longitude) <= position.longitude <= max(a.longitude, b.longitude)
 }
 
-fn contact(start: Position, end: Position, position: Position) -> Contact {
+pub fn contact(start: Position, end: Position, position: Position) -> Contact {
   claim (result is :touches) == is_on_edge(start, end, position)
 
   // The ray crosses no edge that is wholly west of it, and each one to the east that spans it.
@@ -82,7 +83,7 @@ pub proof fn an_edge_is_the_same_from_both_ends(a: Position, b: Position, positi
 // The corners in order. An edge joins the last to the first.
 pub type Ring = List<Position> where it.size >= 3
 
-spec fn corner_before(ring: Ring, index: Int) -> Position {
+pub spec fn corner_before(ring: Ring, index: Int) -> Position {
   if 0 < index <= ring.size { ring[index - 1] } else { ring[ring.size - 1] }
 }
 
@@ -90,7 +91,7 @@ pub spec fn is_on_ring(ring: Ring, position: Position) -> Bool {
   any index, corner in ring { is_on_edge(corner_before(ring, index), corner, position) }
 }
 
-fn place_in_ring(ring: Ring, position: Position) -> Placement {
+pub fn place_in_ring(ring: Ring, position: Position) -> Placement {
   claim (result is :on_boundary) == is_on_ring(ring, position)
 
   // So a box around the corners can be used to rule a position out.
@@ -121,9 +122,9 @@ fn place_in_ring(ring: Ring, position: Position) -> Placement {
 }
 
 // The smallest box around a ring. It rules out most polygons without a look at their edges.
-type Bounds { south: Int, north: Int, west: Int, east: Int }
+pub data Bounds { south: Int, north: Int, west: Int, east: Int }
 
-fn Bounds.around(ring: Ring) -> Bounds {
+pub fn Bounds.around(ring: Ring) -> Bounds {
   claim every corner in ring { result.has(corner) }
 
   Position { latitude, longitude } = ring[0]
@@ -145,10 +146,10 @@ fn Bounds.has(self, position: Position) -> Bool {
 pub type Polygon { pub readonly outline: Ring, pub readonly holes: List<Ring>, bounds: Bounds }
   claim every corner in @outline { @bounds.has(corner) }
   // A ring that has nothing to do with the outline can't pass for a hole, and be ignored.
-  claim every hole in @holes { has_point_within(hole, @outline) }
+  claim every hole in @holes { hole_has_point_in_outline(hole, @outline) }
 
 pub fn Polygon.new(take outline: Ring, take holes: List<Ring> = []) -> Polygon {
-  proved require every hole in holes { has_point_within(hole, outline) }
+  proved require every hole in holes { hole_has_point_in_outline(hole, outline) }
   claim result.outline == old outline and result.holes == old holes
 
   bounds = Bounds.around(outline)
@@ -187,108 +188,4 @@ pub fn Polygon.place(self, position: Position) -> Placement {
   } else {
     in_outline
   }
-}
-
-data Edge { start: Position, end: Position }
-
-// The point that is `s / n` of the way along one edge, and `t / n` of the way along another.
-spec data Crossing { s: Int, t: Int, n: Int }
-
-spec fn cross_at(a: Edge, b: Edge, crossing: Crossing) -> Bool {
-  Crossing { s, t, n } = crossing
-  n > 0
-    and 0 <= s <= n
-    and 0 <= t <= n
-    and a.start.latitude * (n - s) + a.end.latitude * s
-      == b.start.latitude * (n - t) + b.end.latitude * t
-    and a.start.longitude * (n - s) + a.end.longitude * s
-      == b.start.longitude * (n - t) + b.end.longitude * t
-}
-
-spec fn share_a_point(a: Edge, b: Edge) -> Bool {
-  is_on_edge(a.start, a.end, b.start)
-    or is_on_edge(a.start, a.end, b.end)
-    or is_on_edge(b.start, b.end, a.start)
-    or is_on_edge(b.start, b.end, a.end)
-    or any crossing: Crossing { cross_at(a, b, crossing) }
-}
-
-spec fn edge_to(ring: Ring, index: Int) -> Edge {
-  Edge { start: corner_before(ring, index), end: corner_before(ring, index + 1) }
-}
-
-// Some point along the ring's edges is inside the outline, or on it.
-spec fn has_point_within(ring: Ring, outline: Ring) -> Bool {
-  (any corner in ring { place_in_ring(outline, corner) is not :outside })
-    or any i in 0..ring.size, j in 0..outline.size {
-      share_a_point(edge_to(ring, i), edge_to(outline, j))
-    }
-}
-
-// A ring that meets no edge of the outline is all on one side of it, so one corner tells which.
-pub fn reaches(ring: Ring, outline: Ring) -> Bool {
-  claim if result { has_point_within(ring, outline) }
-
-  place_in_ring(outline, ring[0]) is not :outside or any_meet(edges_of(ring), edges_of(outline))
-}
-
-fn edges_of(ring: Ring) -> List<Edge> {
-  claim result.size == ring.size and every index, edge in result { edge == edge_to(ring, index) }
-
-  List.filled_by(ring.size, index => {
-    Edge { start: ring[if index > 0 { index - 1 } else { ring.size - 1 }], end: ring[index] }
-  })
-}
-
-// `edges` run end to end. Each half of them is only tried against the others that come near it,
-// since trying every pair would be slow for detailed rings.
-fn any_meet(edges: [Edge], others: [Edge]) -> Bool {
-  claim if result {
-    any edge in edges, other in others { share_a_point(edge, other) }
-  }
-
-  if edges.size <= 1 or others.is_empty() {
-    return edges.any(edge => others.any(other => edge.meets(other)))
-  }
-
-  bounds = Bounds.around([edges[0].start] + edges.map(edge => edge.end))
-  near = others.filter(other => bounds.may_have(other))
-  any_meet(edges[..edges.size / 2], near) or any_meet(edges[edges.size / 2..], near)
-}
-
-fn Bounds.may_have(self, edge: Edge) -> Bool {
-  Edge { start, end } = edge
-  max(start.latitude, end.latitude) >= @south
-    and min(start.latitude, end.latitude) <= @north
-    and max(start.longitude, end.longitude) >= @west
-    and min(start.longitude, end.longitude) <= @east
-}
-
-fn Edge.meets(self, other: Edge) -> Bool {
-  claim if result { share_a_point(self, other) }
-
-  whole = @cross(other)
-  if whole == 0 {
-    // They're parallel, so they only meet if an end of one is on the other.
-    return @has(other.start) or @has(other.end) or other.has(@start) or other.has(@end)
-  }
-
-  // Their lines meet at a fraction of the way along each.
-  gap = Edge { start: @start, end: other.start }
-  (s, t, n) = if whole > 0 {
-    (gap.cross(other), gap.cross(self), whole)
-  } else {
-    (-gap.cross(other), -gap.cross(self), -whole)
-  }
-
-  prove if 0 <= s <= n and 0 <= t <= n { cross_at(self, other, Crossing { s, t, n }) }
-  0 <= s <= n and 0 <= t <= n
-}
-
-fn Edge.has(self, position: Position) -> Bool { contact(@start, @end, position) is :touches }
-
-// The cross product, which is 0 for parallel edges.
-fn Edge.cross(self, other: Edge) -> i128 {
-  i128(@end.longitude - @start.longitude) * (other.end.latitude - other.start.latitude)
-    - i128(@end.latitude - @start.latitude) * (other.end.longitude - other.start.longitude)
 }

@@ -26,3 +26,12 @@ pub fn rectangle(left: F64, bottom: F64, right: F64, top: F64) -> Text {
 pub fn towns(names: [Str]) -> Text {
   `"addresses": [` + names.map(name => `{"town": "` + name + `"}`).join(", ") + "]"
 }
+
+// Returns where the mistake is, in a table whose second answering point has these fields.
+pub fn mistake(fields: Str) -> Text {
+  _ = tables.parse(table_json("a", [`"name": "a", "origins": ["t"]`, fields])) catch e {
+    return e.path.trim_prefix("answering_points[1].")
+  }
+
+  "no mistake"
+}

@@ -4,6 +4,7 @@ import unicode
 import ./addresses { AddressSet, Block }
 import ./areas { AnsweringPoint }
 import ./geometry { Polygon, Position, Ring }
+import ./holes { hole_reaches_outline }
 
 pub type RoutingTable {
   pub readonly points: List<AnsweringPoint>,
@@ -122,7 +123,7 @@ fn read_polygon(node: json.Node) -> Polygon {
   if rings.is_empty() { fail node.error("needs an outline") }
   outline = rings.remove(0)
   for index, hole in rings {
-    if not geometry.reaches(hole, outline) {
+    if not hole_reaches_outline(hole, outline) {
       fail node.item(index + 1)
         .error("is a hole that lies outside its outline, which is the polygon's first ring")
     }
