@@ -23,7 +23,7 @@ Options is cli.Cli {
 
 type BadTable { message: Text }
 
-fn main() -> u8 {
+pub fn main() -> u8 {
   // It routes the batch that was named, by the table that was named, after any older one.
   claim before batches.route(used, batch) {
     any cli.read<Options>(_, _, _, _, _) returned given {

@@ -55,3 +55,11 @@ pub fn cut_after(fields: Str) -> Text { located(fields).trim_suffix("\r\n\r\n--o
 pub fn wrapped_after(fields: Str) -> Text {
   invite([multipart("inner", [record("loc@caller", fields)]).trim_suffix("\r\n\r\n--inner--\r\n")])
 }
+
+pub fn call_from(origin: Str, fields: Str) -> Text {
+  invite([record("loc@caller", fields)]).replace("trunk-12", origin)
+}
+
+pub fn call_at(origin: Str, latitude: F64, longitude: F64) -> Text {
+  call_from(origin, "latitude: {latitude}\r\nlongitude: {longitude}")
+}
