@@ -5,103 +5,134 @@ import ./report { Row }
 import ./routing
 import ./tables { RoutingTable }
 
-// Gives each file a row for each table. A file is read once, so they all see the same bytes.
-pub fn route(routes: [RoutingTable], batch: Path) -> List<List<Row>> {
-  require not routes.is_empty()
-
+pub fn route(routes: RoutingTable, path: Path) -> List<Row> {
+  // Each file gets its row once, in order, whatever is in it.
+  claim if succeeds { are_the_files(path, result.map(row => row.file)) } else { is_unusable() }
   claim if succeeds {
-    every rows in result { rows.size == routes.size }
+    every row in result {
+      any Batch.read(from, file) returned contents {
+        from.path == path and is_row_for(routes, file, contents, row)
+      }
+    }
   }
 
+  batch = Batch.open(path)
+  var rows = List<Row>()
+  for at, file in batch.files {
+    invariant rows.map(row => row.file) == batch.files[..at]
+
+    rows.push(route_file(routes, file, batch.read(file)))
+  }
+
+  rows
+}
+
+// One file's rows under an older table and a newer one.
+pub data RowPair { before: Row, after: Row }
+
+pub fn route_by_both(older: RoutingTable, newer: RoutingTable, path: Path) -> List<RowPair> {
   claim if succeeds {
-    (any route_folder(used, folder) returned rows {
-      identical(used, routes) and folder == batch and result == rows
+    are_the_files(path, result.map(pair => pair.before.file))
+  } else {
+    is_unusable()
+  }
+
+  // Both rows are for the same bytes.
+  claim if succeeds {
+    every pair in result {
+      any Batch.read(from, file) returned contents {
+        from.path == path
+          and is_row_for(older, file, contents, pair.before)
+          and is_row_for(newer, file, contents, pair.after)
+      }
+    }
+  }
+
+  batch = Batch.open(path)
+  var pairs = List<RowPair>()
+  for at, file in batch.files {
+    invariant pairs.map(pair => pair.before.file) == batch.files[..at]
+
+    contents = batch.read(file)
+    pairs.push(RowPair {
+      before: route_file(older, file, contents),
+      after: route_file(newer, file, contents),
     })
-      or any route_one_file(used, file) returned rows {
-        identical(used, routes) and file == batch and result == [rows]
+  }
+
+  pairs
+}
+
+spec fn are_the_files(path: Path, files: [Text]) -> Bool {
+  any Batch.open(opened) returned batch { opened == path and files == batch.files }
+}
+
+// A folder's unreadable file doesn't stop the run, but a batch that's just that file does.
+spec fn is_unusable() -> Bool { Batch.open failed _ or io.read failed _ }
+
+// If the file couldn't be read, its row goes to the table's default and is flagged.
+spec fn is_row_for(routes: RoutingTable, file: Str, contents: Contents, row: Row) -> Bool {
+  row.file == file and match contents {
+    :capture(capture) => row == route_capture(routes, file, capture)
+    :unreadable(_) =>
+      row.point == routes.default_point and row.routed_by is :default and row.may_have_missed_a_call
+  }
+}
+
+// `folder` is none if the batch is one call's file.
+type Batch { path: Path, folder: io.Folder?, files: List<Text> }
+
+fn Batch.open(path: Path) -> Batch {
+  // Only folders are left out of what was listed, so a hidden file is a call like any other.
+  claim if succeeds {
+    result.path == path
+      and if result.folder is none {
+        result.files.size == 1
+      } else {
+        any io.Folder.walk(_, _, _, _) returned entries {
+          result.files
+            == entries.filter(entry => entry.stat.kind is not :folder).map(entry => entry.name)
+        }
       }
   }
 
-  if io.stat(batch)?.kind is some(:folder) {
-    route_folder(routes, batch)
-  } else {
-    [route_one_file(routes, batch)]
-  }
-}
-
-fn route_one_file(routes: [RoutingTable], file: Path) -> List<Row> {
-  require not routes.is_empty()
-
-  claim if succeeds {
-    any io.read(from, _) returned capture {
-      from == file and are_for_capture(routes, result, result[0].file, capture)
-    }
-  }
-
-  (name, capture) = ("{file}", io.read(file))
-  routes.map(one => route_capture(one, name, capture))
-}
-
-fn route_folder(routes: [RoutingTable], batch: Path) -> List<List<Row>> {
-  require not routes.is_empty()
-
-  // Only folders are left out of what was listed, so a hidden file is a call like any other.
-  claim if succeeds {
-    any io.Folder.walk(_, _, _, _) returned entries {
-      result.map(rows => rows[0].file)
-        == entries.filter(entry => entry.stat.kind is not :folder).map(entry => entry.name)
-    }
-  }
-
-  claim if succeeds {
-    every rows in result { are_from_their_file(routes, rows) }
+  if io.stat(path)?.kind is not some(:folder) {
+    return Batch { path, folder: none, files: ["{path}"] }
   }
 
   // A Folder refuses to read a link or a pipe, so one of those can't mislead or stall the run.
-  folder = io.Folder.open_to_read(batch)
-  files = folder.walk(enter: _ => true).filter(entry => entry.stat.kind is not :folder)
-  route_files(routes, folder, files.map(entry => entry.name))
+  folder = io.Folder.open_to_read(path)
+  entries = folder.walk(enter: _ => true).filter(entry => entry.stat.kind is not :folder)
+  Batch { path, folder, files: entries.map(entry => entry.name) }
 }
 
-// The rows are for the bytes of one read of the file that they name. If that read failed, each row
-// goes to its table's default and is flagged.
-spec fn are_from_their_file(routes: [RoutingTable], rows: [Row]) -> Bool {
-  0 < rows.size == routes.size
-    and ((any io.Folder.read(_, file, _) returned capture {
-      file == rows[0].file and are_for_capture(routes, rows, file, capture)
-    })
-      or (io.Folder.read(path: rows[0].file) failed _ and every at, row in rows {
-        row.file == rows[0].file
-          and row.point == routes[at].default_point
-          and row.routed_by is :default
-          and row.may_have_missed_a_call
-      }))
-}
+type Contents = capture(List<u8>) | unreadable(io.Error)
 
-spec fn are_for_capture(routes: [RoutingTable], rows: [Row], file: Str, capture: [u8]) -> Bool {
-  rows.size == routes.size
-    and every at, row in rows { row == route_capture(routes[at], file, capture) }
-}
-
-fn route_files(routes: [RoutingTable], folder: io.Folder, files: [Text]) -> List<List<Row>> {
-  require not routes.is_empty()
-
-  // Each file gets its rows once, in order, whatever is in it and even if it can't be read.
-  claim succeeds and result.size == files.size
-  claim every index, rows in result { rows[0].file == files[index] }
-  claim every rows in result { are_from_their_file(routes, rows) }
-
-  var routed = List<List<Row>>()
-  for file in files { routed.push(route_file(routes, folder, file)) }
-  routed
-}
-
-fn route_file(routes: [RoutingTable], folder: io.Folder, file: Str) -> List<Row> {
-  capture = folder.read(file) catch e {
-    return routes.map(one => Row.of_unreadable_file(file, one.default_point, e))
+fn Batch.read(self, file: Str) -> Contents {
+  claim if @folder is none and succeeds {
+    any io.read(from, _) returned capture { from == @path and result == :capture(capture) }
   }
 
-  routes.map(one => route_capture(one, file, capture))
+  claim if @folder is not none {
+    succeeds and match result {
+      :capture(bytes) => any io.Folder.read(_, name, _) returned capture {
+        name == file and capture == bytes
+      }
+      :unreadable(_) => io.Folder.read(path: file) failed _
+    }
+  }
+
+  some(folder) = @folder else return :capture(io.read(@path))
+  :capture(folder.read(file) catch e { return :unreadable(e) })
+}
+
+fn route_file(routes: RoutingTable, file: Str, contents: Contents) -> Row {
+  claim is_row_for(routes, file, contents, result)
+
+  match contents {
+    :capture(capture) => route_capture(routes, file, capture)
+    :unreadable(error) => Row.of_unreadable_file(file, routes.default_point, error)
+  }
 }
 
 pub fn route_capture(routes: RoutingTable, file: Str, capture: [u8]) -> Row {

@@ -173,8 +173,11 @@ test "each file gets a row from each table"
     with Fs, Disk, FileInfo, FileControl = disk_with_calls() {
   empty = Area { squares: [], entries: [] }
   with_town = Area { squares: [], entries: [:town(:alder)] }
-  both = [with_areas([with_town, empty, empty]), with_areas([empty, empty, with_town])]
-  expect route(both, "calls").map(rows => rows.map(row => "{row.file} {row.point}").join(", "))
+  (older, newer) = (with_areas([with_town, empty, empty]), with_areas([empty, empty, with_town]))
+  expect route_by_both(older, newer, "calls")
+      .map(pair => "{pair.before.file} {pair.before.point}, {pair.after.file} {pair.after.point}")
     == ["alder b, alder a", "birch Z, birch Z"]
-  expect route(both, "calls/alder").map(rows => rows.map(row => row.point).join(", ")) == ["b, a"]
+  expect route_by_both(older, newer, "calls/alder")
+      .map(pair => "{pair.before.point}, {pair.after.point}")
+    == ["b, a"]
 }

@@ -1,4 +1,5 @@
 // Compares each call's decisions under an old table and a new one.
+import ./batches { RowPair }
 import ./report { RoutedBy, Row }
 import ./tables { RoutingTable }
 
@@ -17,16 +18,16 @@ pub spec fn is_same_point(older: RoutingTable, newer: RoutingTable, was: Text, n
   if tables.has_point(older.points, now) { was == now } else { newer.former_names.get(now) == was }
 }
 
-// `routed` has each file's row under the old table, and then under the new one.
 pub fn compare(
   older: RoutingTable,
   newer: RoutingTable,
-  take routed: List<List<Row>>,
+  take routed: List<RowPair>,
 ) -> List<ComparedCall> {
-  proved require every rows in routed { rows.size == 2 }
-
   claim result.size == routed.size
-  claim every at, call in result { call.before == routed[at][0] and call.after == routed[at][1] }
+  claim every at, call in result {
+    call.before == routed[at].before and call.after == routed[at].after
+  }
+
   claim every call in result {
     if tables.has_point(older.points, call.before.point)
         and tables.has_point(newer.points, call.after.point) {
@@ -37,8 +38,8 @@ pub fn compare(
 
   renames = find_renames(older, newer)
   var calls = List<ComparedCall>()
-  for rows in take routed {
-    (before, after) = (rows[0], rows[1])
+  for pair in take routed {
+    RowPair { before, after } = take pair
     calls.push(ComparedCall { before, after, from: renames.get(before.point) else before.point })
   }
 

@@ -51,7 +51,8 @@ fn with_names(shorthand: Str) -> RoutingTable {
 }
 
 fn is_moved(older: Str, newer: Str, was: Str, now: Str) -> Bool {
-  calls = compare(with_names(older), with_names(newer), [[row(was, :origin), row(now, :origin)]])
+  pair = RowPair { before: row(was, :origin), after: row(now, :origin) }
+  calls = compare(with_names(older), with_names(newer), [pair])
   calls[0].change() == :moved
 }
 

@@ -24,14 +24,19 @@ Options is cli.Cli {
 type BadTable { message: Text }
 
 pub fn main() -> u8 {
-  // It routes the batch that was named, by the table that was named, after any older one.
-  claim before batches.route(used, batch) {
+  // It routes the batch that was named, by the table or the two tables that were named.
+  claim before batches.route(routes, batch) {
     any cli.read<Options>(_, _, _, _, _) returned given {
-      batch == given.batch.path() and match given.since {
-        none => used.size == 1 and was_read(used[0], given.routing_table)
-        some(since) =>
-          used.size == 2 and was_read(used[0], since) and was_read(used[1], given.routing_table)
-      }
+      batch == given.batch.path() and given.since is none and was_read(routes, given.routing_table)
+    }
+  }
+
+  claim before batches.route_by_both(older, newer, batch) {
+    any cli.read<Options>(_, _, _, _, _) returned given {
+      batch == given.batch.path()
+        and given.since is some(since)
+        and was_read(older, since)
+        and was_read(newer, given.routing_table)
     }
   }
 
@@ -66,19 +71,18 @@ spec fn was_read(routes: RoutingTable, file: cli.File) -> Bool {
 }
 
 spec fn printed_report() -> Bool {
-  any batches.route(_, _) returned routed {
-    io.printed() == routed.flat_map(rows => "{rows[0].line()}\n".bytes)
+  any batches.route(_, _) returned rows {
+    io.printed() == rows.flat_map(row => "{row.line()}\n".bytes)
   }
 }
 
 // At least one file was compared, so a table can't pass by being checked against nothing.
 spec fn printed_comparison(given: Options, exit_code: u8) -> Bool {
-  any batches.route(used, _) returned routed {
+  any batches.route_by_both(routed_older, routed_newer, _) returned routed {
     any changes.compare(older, newer, compared) returned calls {
-      used.size == 2
-        and not calls.is_empty()
-        and identical(older, used[0])
-        and identical(newer, used[1])
+      not calls.is_empty()
+        and identical(older, routed_older)
+        and identical(newer, routed_newer)
         and compared == routed
         and is_complete(comparison_lines(given, older, newer, calls), calls, exit_code)
     }
@@ -99,31 +103,19 @@ fn read_table(file: cli.File) -> RoutingTable {
 fn run_report(options: Options) -> u8 {
   claim if succeeds { result == 3 or (result <= 1 and printed_report()) }
 
-  rows = only_rows(batches.route([read_table(options.routing_table)], options.batch.path()))
+  rows = batches.route(read_table(options.routing_table), options.batch.path())
   print_rows(rows) catch e { return complain(3, "the report is incomplete: {e}") }
   io.print_error(report.summary(rows))
   warn_of_missed_calls(rows.count(row => row.may_have_missed_a_call))
 }
 
-// Each file's one row. Taking the list frees it as it's copied, so the memory doesn't double.
-fn only_rows(take routed: List<List<Row>>) -> List<Row> {
-  proved require every by_table in routed { by_table.size == 1 }
-
-  claim result.flat_map(row => "{row.line()}\n".bytes)
-    == routed.flat_map(by_table => "{by_table[0].line()}\n".bytes)
-
-  var rows = List<Row>()
-  for by_table in take routed { rows.push(by_table[0]) }
-  rows
-}
-
 fn run_comparison(since: cli.File, options: Options) -> u8 {
   claim if succeeds { result is 2 | 3 or printed_comparison(options, result) }
 
-  both = [read_table(since), read_table(options.routing_table)]
-  calls = changes.compare(both[0], both[1], batches.route(both, options.batch.path()))
+  (older, newer) = (read_table(since), read_table(options.routing_table))
+  calls = changes.compare(older, newer, batches.route_by_both(older, newer, options.batch.path()))
   if calls.is_empty() { return complain(2, "the batch has no calls") }
-  print_comparison(comparison_lines(options, both[0], both[1], calls), calls)
+  print_comparison(comparison_lines(options, older, newer, calls), calls)
 }
 
 fn print_comparison(lines: [Text], calls: [ComparedCall]) -> u8 {
