@@ -5,7 +5,7 @@ import io
 import system
 import ./batches
 import ./changes { ComparedCall }
-import ./report { Row }
+import ./report
 import ./tables { RoutingTable }
 import ./totals
 
@@ -21,7 +21,18 @@ Options is cli.Cli {
   routing_table as "TABLE", batch as "BATCH", since as "--since OLD"
 }
 
-type BadTable { message: Text }
+table Exit       | code: u8 {
+  success        | 0
+  missed_calls   | 1
+  nothing_routed | 2
+  output_lost    | 3
+  harmful_change | 4
+}
+
+// What a report or a comparison has to say. `kind` is which of those it is.
+data Output { kind: Str, lines: List<Text>, summary: Text, files_to_check: Int, is_harmful: Bool }
+
+type Refusal { message: Text }
 
 pub fn main() -> u8 {
   // It routes the batch that was named, by the table or the two tables that were named.
@@ -41,27 +52,32 @@ pub fn main() -> u8 {
   }
 
   // Apart from --help, a run that exits with 0, 1 or 4 has printed all its lines, and nothing else.
+  // It exits with 4 just when a call is `worse` or `overlap`. Scripts rely on these very numbers.
   claim if result is 0 | 1 | 4 {
     cli.read<Options> failed _ or any cli.read<Options>(_, _, _, _, _) returned given {
-      if given.since is none {
-        printed_report() and result != 4
-      } else {
-        printed_comparison(given, result)
+      any print_output(printed) returned _ {
+        were_printed(printed.lines)
+          and (result == 4) == printed.is_harmful
+          and if given.since is none { is_report(printed) } else { is_comparison(given, printed) }
       }
     }
   }
 
   options = cli.read<Options>("route-calls") catch e { return cli.report(e) }
-  (if options.since is some(since) {
-    run_comparison(since, options)
+  output = (if options.since is some(since) {
+    make_comparison(since, options)
   } else {
-    run_report(options)
+    make_report(options)
   }) catch e {
-    match e {
-      BadTable(bad) => complain(2, bad.message)
-      io.Error(error) => complain(2, "{error}")
+    message = match e {
+      Refusal(refusal) => refusal.message
+      io.Error(error) => "{error}"
     }
+
+    return complain(:nothing_routed, message).code
   }
+
+  print_output(output).code
 }
 
 spec fn was_read(routes: RoutingTable, file: cli.File) -> Bool {
@@ -70,61 +86,60 @@ spec fn was_read(routes: RoutingTable, file: cli.File) -> Bool {
   }
 }
 
-spec fn printed_report() -> Bool {
-  any batches.route(_, _) returned rows {
-    io.printed() == rows.flat_map(row => "{row.line()}\n".bytes)
-  }
+spec fn is_report(output: Output) -> Bool {
+  not output.is_harmful
+    and any batches.route(_, _) returned rows { output.lines == rows.map(row => row.line()) }
 }
 
 // At least one file was compared, so a table can't pass by being checked against nothing.
-spec fn printed_comparison(given: Options, exit_code: u8) -> Bool {
+spec fn is_comparison(given: Options, output: Output) -> Bool {
   any batches.route_by_both(routed_older, routed_newer, _) returned routed {
     any changes.compare(older, newer, compared) returned calls {
       not calls.is_empty()
         and identical(older, routed_older)
         and identical(newer, routed_newer)
         and compared == routed
-        and is_complete(comparison_lines(given, older, newer, calls), calls, exit_code)
+        and output.lines == comparison_lines(given, older, newer, calls)
+        and output.is_harmful == calls.any(call => call.change() is some(:worse | :overlap))
     }
   }
 }
 
-// The lines were printed, and the exit code is 4 just when a call is `worse` or `overlap`.
-spec fn is_complete(lines: [Text], calls: [ComparedCall], exit_code: u8) -> Bool {
+spec fn were_printed(lines: [Text]) -> Bool {
   io.printed() == lines.flat_map(line => "{line}\n".bytes)
-    and (exit_code == 4) == calls.any(call => call.change() is some(:worse | :overlap))
 }
 
 fn read_table(file: cli.File) -> RoutingTable {
   source = io.read(file.path())
-  tables.parse(source) catch e { fail BadTable { message: "{file}: {e}" } }
+  tables.parse(source) catch e { fail Refusal { message: "{file}: {e}" } }
 }
 
-fn run_report(options: Options) -> u8 {
-  claim if succeeds { result == 3 or (result <= 1 and printed_report()) }
+fn make_report(options: Options) -> Output {
+  claim if succeeds { is_report(result) }
 
   rows = batches.route(read_table(options.routing_table), options.batch.path())
-  print_rows(rows) catch e { return complain(3, "the report is incomplete: {e}") }
-  io.print_error(report.summary(rows))
-  warn_of_missed_calls(rows.count(row => row.may_have_missed_a_call))
+  Output {
+    kind: "report",
+    lines: rows.map(row => row.line()),
+    summary: report.summary(rows),
+    files_to_check: rows.count(row => row.may_have_missed_a_call),
+    is_harmful: false,
+  }
 }
 
-fn run_comparison(since: cli.File, options: Options) -> u8 {
-  claim if succeeds { result is 2 | 3 or printed_comparison(options, result) }
+fn make_comparison(since: cli.File, options: Options) -> Output {
+  claim if succeeds { is_comparison(options, result) }
 
   (older, newer) = (read_table(since), read_table(options.routing_table))
   calls = changes.compare(older, newer, batches.route_by_both(older, newer, options.batch.path()))
-  if calls.is_empty() { return complain(2, "the batch has no calls") }
-  print_comparison(comparison_lines(options, older, newer, calls), calls)
-}
-
-fn print_comparison(lines: [Text], calls: [ComparedCall]) -> u8 {
-  claim result == 3 or is_complete(lines, calls, result)
-
-  print_lines(lines) catch e { return complain(3, "the comparison is incomplete: {e}") }
-  io.print_error(changes.summary(calls))
-  exit_code = warn_of_missed_calls(calls.count(call => call.after.may_have_missed_a_call))
-  if calls.any(call => call.change() is some(change) and change.is_harmful) { 4 } else { exit_code }
+  if calls.is_empty() { fail Refusal { message: "the batch has no calls" } }
+  Output {
+    kind: "comparison",
+    lines: comparison_lines(options, older, newer, calls),
+    summary: changes.summary(calls),
+    files_to_check: calls.count(call => call.after.may_have_missed_a_call),
+    is_harmful: calls.any(call => call.change() is some(change) and change.is_harmful),
+  }
 }
 
 fn comparison_lines(
@@ -142,23 +157,34 @@ fn comparison_lines(
   }
 }
 
-fn warn_of_missed_calls(to_check: Int) -> u8 {
-  if to_check == 0 { return 0 }
-  complain(1, "{to_check.with_noun("file", "files")} couldn't be read, or held several messages")
-}
+fn print_output(output: Output) -> Exit {
+  claim result is :output_lost
+    or (were_printed(output.lines) and (result is :harmful_change) == output.is_harmful)
 
-fn print_rows(rows: [Row]) fails io.Error {
-  claim if succeeds { io.printed() == rows.flat_map(row => "{row.line()}\n".bytes) }
+  print_lines(output.lines) catch e {
+    return complain(:output_lost, "the {output.kind} is incomplete: {e}")
+  }
 
-  io.with_stdout(add => for row in rows { add("{row.line()}\n") })
+  io.print_error(output.summary)
+  exit = warn_of_missed_calls(output.files_to_check)
+  if output.is_harmful { :harmful_change } else { exit }
 }
 
 fn print_lines(lines: [Text]) fails io.Error {
-  claim if succeeds { io.printed() == lines.flat_map(line => "{line}\n".bytes) }
+  claim if succeeds { were_printed(lines) }
 
   io.with_stdout(add => for line in lines { add("{line}\n") })
 }
 
-fn complain(exit_code: u8, message: Str) -> u8 {
-  io.report(exit_code, "route-calls: {system.unquoted_line(message)}")
+fn warn_of_missed_calls(files: Int) -> Exit {
+  if files == 0 { return :success }
+  complain(
+    :missed_calls,
+    "{files.with_noun("file", "files")} couldn't be read, or held several messages",
+  )
+}
+
+fn complain(exit: Exit, message: Str) -> Exit {
+  _ = io.report(exit.code, "route-calls: {system.unquoted_line(message)}")
+  exit
 }
