@@ -1,5 +1,8 @@
 import ./addresses { Address, Block }
+import ./decisions { route_record }
 import ./geometry { Ring }
+import ./sample_tables { example_json, named, rectangle, table_json }
+import ./tables
 
 fn at(east: Int, north: Int) -> Position { Position { latitude: north, longitude: east } }
 
@@ -77,4 +80,34 @@ test "a boundary on the 180th meridian goes one way, however it's written" {
   expect names(points, :position(at(meridian, 12))) == "b"
   expect names(points, :position(at(meridian, 16))) == "nobody"
   expect names(points, :position(at(-1_799_999_999, 7))) == "b"
+}
+
+test "a position is rounded before it's placed in a hole, on its edge or on a border" {
+  tie = "is on the boundary shared with west, and the first name wins"
+  (longitude, routed) = each(
+    ("-122.5", "airport: latitude 45.5, longitude -122.5 is inside its area"),
+    ("-122.6", "airport: latitude 45.5, longitude -122.6 {tie}"),
+    ("-122.00000004", "east: latitude 45.5, longitude -122 {tie}"),
+    ("-122.00000006", "west: latitude 45.5, longitude -122.0000001 is inside its area"),
+  )
+  expect route_record("latitude: 45.5\nlongitude: {longitude}") == routed
+}
+
+test "a capital sorts first, on either side of the 180th meridian" {
+  routes = tables.parse(table_json("isles", [
+    "{named("isles")}, {rectangle(179, 0, 180, 1)}",
+    "{named("Reef")}, {rectangle(-180, 0, -179, 1)}",
+  ]))
+  longitude = each(180, -180)
+  expect route_record("latitude: 0.5\nlongitude: {longitude}", routes)
+    == "Reef: latitude 0.5, longitude {longitude} is on the boundary shared with isles, "
+      + "and the first name wins"
+}
+
+test "two ranges of house numbers tie, however narrow one is" {
+  one_house = `{"town": "Alder", "street": "Mill Road", "numbers": [120, 120]}`
+  routes =
+    tables.parse(example_json.replace(`{"town": "Alder"}`, `{"town": "Alder"}, ` + one_house))
+  expect route_record("town: Alder\nstreet: Mill Road\nnumber: 120", routes)
+    == "east: 120 Mill Road, Alder is in an overlap with west, and the first name wins"
 }

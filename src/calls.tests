@@ -1,4 +1,6 @@
-import ./messages { alder_call, alder_message, invite, record, session }
+import codec
+import ./decisions { row_for }
+import ./messages { alder_call, alder_message, in_west, invite, located, record, session }
 
 test "a message reads the same in each way of writing it" {
   (from, to) = each(
@@ -34,4 +36,23 @@ test "a cut never changes an origin or a location" {
       expect call.condition is :cut_short | :malformed(:mime(:boundary_not_found))
     }
   }
+}
+
+test "a position is routed the same in each way of writing its call" {
+  encoding = "Content-Transfer-Encoding:"
+  (from, to, warning) = each(
+    ("Call-ID:", "i:", ""),
+    ("Content-Type: multi", "c: multi", ""),
+    ("<cid:loc@caller>", "\r\n <CID:loc%40caller>;note=\"<cid:other>\"", ""),
+    ("ID: <loc@caller>", "ID: loc@caller (from the phone)", ""),
+    ("\r\n{in_west}", "{encoding} base64\r\n\r\n{codec.base64("{in_west}\r\n")}", ""),
+    ("\r\n{in_west}", "{encoding} quoted-printable\r\n\r\n{in_west.replace(".8", "=\r\n.8")}", ""),
+    (
+      "<cid:",
+      "<https://example.org/a>, <cid:",
+      "; there are several references, and only the first cid: counts",
+    ),
+  )
+  expect row_for(located(in_west).replace(from, to)).line()
+    == "f\tc1\twest\tlocation\tlatitude 45.2, longitude -122.8 is inside its area{warning}"
 }

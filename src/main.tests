@@ -1,6 +1,6 @@
 // Runs reports by the real main, on a simulated machine. Comparisons are in comparison_runs.tests.
 import server/scenarios { CommandResult, main_host, run_command, write_file }
-import ./messages { alder_message, invite, record }
+import ./messages { alder_message, in_west, invite, located, record }
 import ./sample_tables { example_json, named, one_polygon, table_json }
 
 fn with_tool(scene: fn()) {
@@ -14,13 +14,14 @@ fn with_tool(scene: fn()) {
 
 const alder_columns = "c1\twest\tlocation\tAlder is listed by town"
 
+const empty_columns = "-\tregional\tdefault\tthere is no location reference; the call has no "
+  + "origin; the first line isn't an INVITE; the message was cut short"
+
 test "each file below the folder gets a line, in order of name" with scenarios {
   with_tool(() => {
     write_file("calls/c\td", alder_message)
     expect run_command("table.json calls") == CommandResult {
-      stdout: "a/empty\t-\tregional\tdefault\tthere is no location reference; the call has no "
-        + "origin; the first line isn't an INVITE; the message was cut short\n"
-        + "b\t{alder_columns}\nc�d\t{alder_columns}\n",
+      stdout: "a/empty\t{empty_columns}\nb\t{alder_columns}\nc�d\t{alder_columns}\n",
       stderr: "3 calls: 2 by location, 0 by origin, 1 by default\n",
     }
   })
@@ -33,6 +34,24 @@ test "no file is left out for its name, its folder or being a copy" with scenari
     expect run_command("table.json more") == CommandResult {
       stdout: names.map(name => "{name}\t{alder_columns}\n").join(""),
       stderr: "9 calls: 9 by location, 0 by origin, 0 by default\n",
+    }
+  })
+}
+
+test "a call gets its line without a Call-ID or a request line" with scenarios {
+  message = located(in_west)
+  inside = "west\tlocation\tlatitude 45.2, longitude -122.8 is inside its area"
+  with_tool(() => {
+    write_file("odd/.hidden", message)
+    write_file("odd/B.sip", message.replace("c1", "c\t2"))
+    write_file("odd/a/deep/c.sip", message.replace("Call-ID: c1\r\n", ""))
+    write_file("odd/b.sip", message.trim_prefix("INVITE urn:service:sos SIP/2.0\r\n"))
+    write_file("odd/empty", "")
+    expect run_command("table.json odd") == CommandResult {
+      stdout: ".hidden\tc1\t{inside}\nB.sip\tc�2\t{inside}\na/deep/c.sip\t-\t{inside}\n"
+        + "b.sip\tc1\t{inside}; the first line isn't an INVITE\n"
+        + "empty\t{empty_columns}\n",
+      stderr: "5 calls: 4 by location, 0 by origin, 1 by default\n",
     }
   })
 }
@@ -78,6 +97,12 @@ test "nothing is routed without a good table and a batch" with scenarios {
     expect run_command("bad calls") == CommandResult {
       exit_code: 2,
       stderr: "route-calls: bad: \"default\": isn't an answering point\n",
+    }
+
+    write_file("twice", example_json.replace(`"airport",`, `"airport", "origins": ["trunk-1"],`))
+    expect run_command("twice calls") == CommandResult {
+      exit_code: 2,
+      stderr: "route-calls: twice: \"answering_points[2].origins[0]\": is already listed\n",
     }
 
     expect run_command("table.json").exit_code == 2

@@ -4,7 +4,9 @@ import ./bodies { Condition }
 import ./decisions { row_for }
 import ./defects { Defect }
 import ./geometry { Position }
-import ./messages { alder_message, alder_record, in_west, invite, located, session }
+import ./messages {
+  alder_message, alder_record, in_west, invite, located, multipart, record, session,
+}
 import ./sample_tables { example_json }
 import ./tables
 
@@ -80,6 +82,38 @@ test "a fallback's reason gives the cause and the origin" {
   expect row_for(message).line() == "f\tc1\teast\torigin\t{cause}; routed by origin trunk-12"
   expect row_for(message.replace("trunk-12", "x")).line()
     == "f\tc1\tregional\tdefault\t{cause}; origin x isn't in the table"
+}
+
+test "the reason says why the reference gave no location" {
+  west = record("loc@caller", in_west)
+  nested = multipart("inner", [west])
+  part = "the part named by reference <loc@caller>"
+  (message, cause) = each(
+    (
+      invite([west]).replace("cid:loc@caller", "https://example.org/a"),
+      "the Geolocation header names no body part",
+    ),
+    (invite([west]).replace("cid:loc", "cid:LOC"), "reference <LOC@caller> names no body part"),
+    (
+      invite([west.replace("application/x-location-record", "text/plain")]),
+      "{part} isn't a location record",
+    ),
+    (located("town Alder"), "{part} has a line that isn't a name and a value"),
+    (
+      located("latitude: 91\r\nlongitude: -122.8\r\ntown: Alder"),
+      "{part} has no valid latitude and longitude",
+    ),
+    (located("street: Mill Road"), "{part} has neither a position nor a town"),
+    (
+      invite([west, nested.replace("mixed", "related")]),
+      "reference <loc@caller> names 2 body parts",
+    ),
+    (
+      invite(["Content-Type: message/rfc822\r\n\r\n{nested}"]),
+      "reference <loc@caller> names no body part",
+    ),
+  )
+  expect row_for(message).line() == "f\tc1\teast\torigin\t{cause}; routed by origin trunk-12"
 }
 
 test "oddities in the capture are added to the reason" {

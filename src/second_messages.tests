@@ -44,6 +44,26 @@ test "a whole call may be followed by its answer, and may mention SIP in its hea
     == "f\tc1\twest\tlocation\tlatitude 45.2, longitude -122.8 is inside its area"
 }
 
+test "a word in lower case is a method, even in a subject" {
+  message =
+    located(in_west).replace("Geolocation", "Subject: try sip:desk@net SIP/2.0\r\nGeolocation")
+  expect row_for(message).line()
+    == "f\tc1\teast\torigin\tthere is no location reference; routed by origin trunk-12; {has_more}"
+}
+
+test "a call whose body isn't multipart can't be followed by its answer" {
+  message = invite([]).replace(multipart("outer", []), session)
+  expect row_for(message + "SIP/2.0 200 OK\r\nCall-ID: c1\r\n\r\n").line()
+    == "f\tc1\teast\torigin\treference <loc@caller> names no body part; "
+      + "routed by origin trunk-12; {has_more}"
+}
+
+test "after a banner of two lines, the INVITE is a second message" {
+  expect row_for("captured at gateway 4\r\n2027-01-07 10:00:00 UDP\r\n{located(in_west)}").line()
+    == "f\t-\tregional\tdefault\tthere is no location reference; the call has no origin; "
+      + "the first line isn't an INVITE; {has_more}"
+}
+
 test "a call with a timestamp on the line before it keeps its origin" {
   timestamp = each(
     "2027-01-07 10:00:00 UDP",
