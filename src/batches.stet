@@ -11,7 +11,7 @@ pub fn route(routes: RoutingTable, path: Path) -> List<Row> {
   claim if succeeds {
     every row in result {
       any Batch.read(from, file) returned contents {
-        from.path == path and is_row_for(routes, file, contents, row)
+        is_batch_at(path, from) and is_row_for(routes, file, contents, row)
       }
     }
   }
@@ -41,7 +41,7 @@ pub fn route_by_both(older: RoutingTable, newer: RoutingTable, path: Path) -> Li
   claim if succeeds {
     every pair in result {
       any Batch.read(from, file) returned contents {
-        from.path == path
+        is_batch_at(path, from)
           and is_row_for(older, file, contents, pair.before)
           and is_row_for(newer, file, contents, pair.after)
       }
@@ -63,8 +63,12 @@ pub fn route_by_both(older: RoutingTable, newer: RoutingTable, path: Path) -> Li
   pairs
 }
 
+spec fn is_batch_at(path: Path, batch: Batch) -> Bool {
+  any Batch.open(from) returned opened { from == path and identical(opened, batch) }
+}
+
 spec fn are_the_files(path: Path, files: [Text]) -> Bool {
-  any Batch.open(opened) returned batch { opened == path and files == batch.files }
+  any Batch.open(from) returned opened { from == path and files == opened.files }
 }
 
 // A folder's unreadable file doesn't stop the run, but a batch that's just that file does.

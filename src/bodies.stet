@@ -28,7 +28,8 @@ pub fn read(message: Message) -> (List<BodyPart>, Condition) {
 }
 
 // A cut in the middle of a field's name would make a short body look like a malformed one. Any
-// other last line is kept, since it may be a boundary or the rest of a folded Content-ID.
+// other last line is kept, since it may be a boundary or the rest of a folded Content-ID. This
+// only serves to find the parts: cut_records.stet reads a cut record from the whole entity.
 fn without_cut_field_name(entity: [u8]) -> [u8] {
   last_line_at = if entity.find_last('\n') is some(at) { at + 1 } else { 0 }
   if sip.is_cut_name(entity[last_line_at..].trim_end()) { entity[..last_line_at] } else { entity }
