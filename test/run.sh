@@ -10,8 +10,19 @@ route() {
   [ "$code" = "$1" ] || { echo "$2: expected exit code $1, but got $code: $(cat err)"; exit 1; }
 }
 
+# Checks that README.md shows these lines, and no others that begin with the pattern.
+is_shown() {
+  grep -E "^    $1" "$example/../README.md" | cut -c 5- | diff - "$2"
+}
+
 route 0 "$example/calls"
 diff "$example/report.tsv" out
+is_shown '[^	]*	[^	]*	[^	]*	(location|origin|default)	' out
+
+# README.md's call goes to west by README.md's table.
+sed -n '/^    INVITE /,/^    --part--$/p' "$example/../README.md" | cut -c 5- > shown.sip
+sed -n '/^    {$/,/^    }$/p' "$example/../README.md" > shown.json
+[ "$("$PROGRAM" shown.json shown.sip 2> err | cut -f 3,4)" = "$(printf 'west\tlocation')" ]
 
 mkdir odd
 route 0 odd
@@ -35,11 +46,6 @@ compare() {
   code=0
   "$PROGRAM" --since "$example/table.json" "$@" 2> err || code=$?
   [ "$code" = "$expected" ] || { echo "$*: got exit code $code: $(cat err)" >&2; exit 1; }
-}
-
-# Checks that README.md shows these lines, and no others that begin with the pattern.
-is_shown() {
-  grep -E "^    $1" "$example/../README.md" | cut -c 5- | diff - "$2"
 }
 
 compare 4 "$example/new-table.json" "$example/calls" > out
